@@ -1,0 +1,153 @@
+// A mask for each setting of a study. `Design.new` is the only way to make a Design, so nothing
+// that the search proposes or a run sheet says is used until it has been checked here.
+import ./masks { Mask, combinations_are_even, high_in_half, times_high, times_together }
+import ./study { Pair, Study }
+
+pub type Effect = setting(Size) | pair(Pair)
+
+// Two important effects have the same mask.
+pub data Collision { earlier: Effect, later: Effect }
+
+pub type Design {
+  pub readonly study: Study,
+  pub readonly masks: List<Mask>,
+  important: Map<Mask, Effect>,
+}
+  claim @masks.size == @study.settings.size
+  claim every mask in @masks { 0 < mask < @study.trials }
+  // Each important effect is the one owner of its mask.
+  claim every i, mask in @masks { @important.get(mask) is some(:setting(owner)) and owner == i }
+  claim every pair in @study.pairs {
+    @important.get(@masks[pair.first] ^ @masks[pair.second]) == Effect.pair(pair)
+  }
+  claim every mask, effect in @important {
+    match effect {
+      :setting(i) => i < @masks.size and @masks[i] == mask
+      :pair(pair) =>
+        pair.second < @masks.size and (@masks[pair.first] ^ @masks[pair.second]) == mask
+    }
+  }
+
+pub fn Design.new(take study: Study, take masks: List<Mask>) -> Design {
+  require masks.size == study.settings.size, every mask in masks { 0 < mask < study.trials }
+  claim if succeeds { result.study == old study and result.masks == old masks }
+
+  var important = Map<Mask, Effect>()
+  for i, mask in masks { reserve(edit important, mask, :setting(i)) }
+  for pair in study.pairs {
+    reserve(edit important, masks[pair.first] ^ masks[pair.second], :pair(pair))
+  }
+
+  Design { study, masks, important }
+}
+
+fn reserve(edit important: Map<Mask, Effect>, mask: Mask, effect: Effect) {
+  if important.get(mask) is some(earlier) { fail Collision { earlier, later: effect } }
+  important[mask] = effect
+}
+
+// Returns the setting or suspected pair that has this mask.
+pub fn Design.important_effect(self, mask: Mask) -> Effect? { @important.get(mask) }
+
+// Returns all the pairs that have this mask, suspected or not.
+pub fn Design.pairs_with(self, mask: Mask) -> List<Pair> {
+  claim every pair in result {
+    pair.second < @masks.size and (@masks[pair.first] ^ @masks[pair.second]) == mask
+  }
+
+  claim every second in 0..@masks.size {
+    every first in 0..second {
+      if (@masks[first] ^ @masks[second]) == mask { result.has(Pair { first, second }) }
+    }
+  }
+
+  // XOR undoes itself, so each setting has only one possible partner.
+  var pairs = List<Pair>()
+  for first, own in @masks {
+    invariant every a in 0..first {
+      every b in a + 1..@masks.size {
+        if (@masks[a] ^ @masks[b]) == mask { pairs.has(Pair { first: a, second: b }) }
+      }
+    }
+
+    prove every other in @masks {
+      if (own ^ other) == mask { (own ^ mask) == other }
+    }
+
+    if @important.get(own ^ mask) is some(:setting(second)) and first < second {
+      pairs.push(Pair { first, second })
+    }
+  }
+
+  pairs
+}
+
+// Returns every setting and pair that has this mask, with the important one first. The trials can't
+// tell these apart.
+pub fn Design.effects_with(self, mask: Mask) -> List<Effect> {
+  claim every effect in result { @has_effect(effect) and @mask_of(effect) == mask }
+  claim every effect: Effect {
+    if @has_effect(effect) and @mask_of(effect) == mask { result.has(effect) }
+  }
+
+  var effects = List<Effect>()
+  important = @important_effect(mask)
+  if important is some(effect) { effects.push(effect) }
+  pairs = @pairs_with(mask)
+  for at, pair in pairs {
+    invariant every done in pairs[..at] { effects.has(:pair(done)) }
+    invariant if important is some(effect) { effects.has(effect) }
+
+    if important != Effect.pair(pair) { effects.push(:pair(pair)) }
+  }
+
+  effects
+}
+
+spec fn Design.has_effect(self, effect: Effect) -> Bool {
+  match effect {
+    :setting(i) => i < @masks.size
+    :pair(pair) => pair.second < @masks.size
+  }
+}
+
+spec fn Design.is_important(self, effect: Effect) -> Bool {
+  match effect {
+    :setting(i) => i < @masks.size
+    :pair(pair) => @study.pairs.has(pair)
+  }
+}
+
+spec fn Design.mask_of(self, effect: Effect) -> Mask {
+  match effect {
+    :setting(i) => @masks.get(i) else 0
+    :pair(pair) => (@masks.get(pair.first) else 0) ^ (@masks.get(pair.second) else 0)
+  }
+}
+
+pub proof fn important_effects_never_share_a_mask(design: Design, a: Effect, b: Effect) {
+  require design.is_important(a), design.is_important(b), a != b
+  claim design.mask_of(a) != design.mask_of(b)
+}
+
+pub proof fn each_setting_is_high_in_half_the_trials(design: Design, setting: Size) {
+  require setting < design.masks.size
+  claim 2 * times_high(design.masks[setting], design.study.trials) == design.study.trials
+
+  high_in_half(design.masks[setting], design.study.trials)
+}
+
+pub proof fn every_pair_shows_each_combination_equally(
+  design: Design,
+  pair: Pair,
+  a_high: Bool,
+  b_high: Bool,
+) {
+  require pair.second < design.masks.size
+
+  spec a = design.masks[pair.first]
+  spec b = design.masks[pair.second]
+  claim 4 * times_together(a, a_high, b, b_high, design.study.trials) == design.study.trials
+
+  combinations_are_even(a, a_high, b, b_high, design.study.trials)
+}
