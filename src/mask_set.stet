@@ -5,6 +5,8 @@ import ./masks { Mask }
 // `words` is a power of two, and the masks are below 64 * words.
 pub type MaskSet<words> { bits: [u64; words] = [0; words] }
 
+pub fn empty<words>() -> MaskSet<words> { MaskSet {} }
+
 pub fn MaskSet.add(edit self, mask: Mask) { @bits[mask >> 6] |= u64(1) << (mask & 63) }
 
 pub fn MaskSet.remove(edit self, mask: Mask) { @bits[mask >> 6] &= ~(u64(1) << (mask & 63)) }

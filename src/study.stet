@@ -40,6 +40,18 @@ pub fn Study.parse(text: Str) -> Study {
   Study { trials, settings: draft.settings, pairs: pairs.keys() }
 }
 
+// Returns, for each setting, the settings that it's suspected of interacting with, in order.
+pub fn Study.partners(self) -> List<List<Size>> {
+  var partners = List.filled(@settings.size, List<Size>())
+  for pair in @pairs {
+    partners[pair.first].push(pair.second)
+    partners[pair.second].push(pair.first)
+  }
+
+  for edit others in partners { others.sort() }
+  partners
+}
+
 // A pair's names are looked up last, so that it can come before its settings.
 data NamedPair { first: Text, second: Text, line: Int }
 

@@ -1,0 +1,88 @@
+import ./samples { has_no_collision, study_of }
+
+// Tries every mask for every setting in order, with no shortcuts but one: any two different masks
+// can be relabeled as 1 and 2.
+fn plain_search(study: Study, edit masks: List<Mask>) -> Bool {
+  if masks.size == study.settings.size { return true }
+  for mask in 1..study.trials {
+    if masks.size < 2 and mask != masks.size + 1 { continue }
+    masks.push(u16(mask))
+    if fits_so_far(study, masks) and plain_search(study, edit masks) { return true }
+    _ = masks.pop()
+  }
+
+  false
+}
+
+fn fits_so_far(study: Study, masks: [Mask]) -> Bool {
+  var taken = [false; 32]
+  for mask in masks {
+    if replace(edit taken[mask], true) { return false }
+  }
+
+  for pair in study.pairs {
+    if pair.second >= masks.size { continue }
+    if replace(edit taken[masks[pair.first] ^ masks[pair.second]], true) { return false }
+  }
+
+  true
+}
+
+fn is_possible(study: Study) -> Bool {
+  var rng = random.new(1), work = Int.max_value()
+  match search(study, edit rng, edit work) {
+    :found(masks) => {
+      expect has_no_collision(study, masks)
+      true
+    }
+    :impossible => false
+    :unfinished => panic("its work has no limit")
+  }
+}
+
+fn all_pairs(settings: Size) -> List<(Int, Int)> {
+  List.filled_by(settings, b => List.filled_by(b, a => (a, b))).flat_map(pairs => pairs)
+}
+
+fn expect_plain_answer(study: Study) {
+  var masks = List<Mask>()
+  expect is_possible(study) == plain_search(study, edit masks)
+}
+
+test "agrees with a plain search on every study of up to five settings" {
+  settings = each(1..=5)
+  trials = each(2, 4, 8, 16)
+  pairs = all_pairs(settings)
+  for chosen in 0..1 << pairs.size {
+    var suspected = List<(Int, Int)>()
+    for i, pair in pairs {
+      if (chosen >> i) & 1 == 1 { suspected.push(pair) }
+    }
+
+    expect_plain_answer(study_of(trials, settings, suspected))
+  }
+}
+
+test "agrees with a plain search when 16 trials are nearly full" (seed: u32) {
+  var rng = random.new(seed)
+  settings = rng.between(6, 8)
+  expect_plain_answer(
+    study_of(16, settings, rng.sample(all_pairs(settings), rng.between(13, 15) - settings))
+  )
+}
+
+test "matches the published limits for studies in which every pair is important" {
+  (trials, most) = each((8, 3), (16, 5), (32, 6), (64, 8), (128, 11))
+  expect is_possible(study_of(trials, most, all_pairs(most)))
+  expect not is_possible(study_of(trials, most + 1, all_pairs(most + 1)))
+}
+
+test "works with each size of set" {
+  trials = each(64, 128, 256, 512, 1024, 2048, 8192, 16_384, 65_536)
+  expect is_possible(study_of(trials, 20, List.filled_by(19, i => (i, i + 1))))
+}
+
+test "running out of work isn't taken for impossible" {
+  var rng = random.new(1), work = 0
+  expect search(study_of(32, 7, all_pairs(7)), edit rng, edit work) == :unfinished
+}
