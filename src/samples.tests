@@ -22,3 +22,11 @@ pub fn has_no_collision(study: Study, masks: [Mask]) -> Bool {
     and important.all(mask => 0 < mask < study.trials)
     and Set.of(important).size == important.size
 }
+
+pub fn all_pairs(settings: Size) -> List<(Int, Int)> {
+  List.filled_by(settings, b => List.filled_by(b, a => (a, b))).flat_map(pairs => pairs)
+}
+
+pub fn separate_pairs(count: Size) -> List<(Int, Int)> {
+  List.filled_by(count, i => (2 * i, 2 * i + 1))
+}

@@ -10,7 +10,7 @@ pub type Outcome = found(List<Mask>) | impossible | unfinished
 // Searches until it knows the answer, or meets a dead end with no work left. `work` counts down, by
 // about one for each word of a set that's filtered.
 pub fn search(study: Study, edit rng: Rng, edit work: Int) -> Outcome {
-  if study.settings.size + study.pairs.size >= study.trials { return :impossible }
+  if spare_masks(study) < 0 or breaks_parity(study) { return :impossible }
   match study.trials {
     2..=64 => search_in<1>(study, edit rng, edit work)
     65..=256 => search_in<4>(study, edit rng, edit work)
@@ -18,6 +18,17 @@ pub fn search(study: Study, edit rng: Rng, edit work: Int) -> Outcome {
     1025..=8192 => search_in<128>(study, edit rng, edit work)
     else => search_in<1024>(study, edit rng, edit work)
   }
+}
+
+fn spare_masks(study: Study) -> Int { study.trials - 1 - study.settings.size - study.pairs.size }
+
+// From four trials up, the XOR of all the masks is 0. A setting is in that XOR once by itself and
+// once for each partner, so it cancels if it has an odd number of them. The other settings and the
+// spare masks then have to XOR to 0, which one or two different masks can't do. Backtracking takes
+// very long to find that out.
+fn breaks_parity(study: Study) -> Bool {
+  uncanceled = study.partners().count(others => others.size % 2 == 0) + spare_masks(study)
+  study.trials >= 4 and 1 <= uncanceled <= 2
 }
 
 // Settings that have the same partners, apart from each other. They can trade masks freely, so a

@@ -1,4 +1,4 @@
-import ./samples { has_no_collision, study_of }
+import ./samples { all_pairs, has_no_collision, study_of }
 
 // Tries every mask for every setting in order, with no shortcuts but one: any two different masks
 // can be relabeled as 1 and 2.
@@ -38,10 +38,6 @@ fn is_possible(study: Study) -> Bool {
     :impossible => false
     :unfinished => panic("its work has no limit")
   }
-}
-
-fn all_pairs(settings: Size) -> List<(Int, Int)> {
-  List.filled_by(settings, b => List.filled_by(b, a => (a, b))).flat_map(pairs => pairs)
 }
 
 fn expect_plain_answer(study: Study) {
