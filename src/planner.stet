@@ -3,8 +3,9 @@
 import random
 import ./design { Design }
 import ./masks { Mask }
-import ./search { search }
-import ./study { Study }
+import ./polish { Confusion, polish }
+import ./search { Goal, search }
+import ./study { Pair, Study }
 
 pub type NoPlan = impossible | gave_up
 
@@ -14,10 +15,16 @@ pub type Effort = Int where 1 <= it <= Int.max_value() / work_per_effort
 const work_per_effort = 400_000_000
 const shortest_attempt = 10_000
 
+// Looking for a better assignment is optional, so it gets a small and fixed amount of work.
+const improving_rounds = 60
+const improving_work = 50_000_000
+const improving_attempt = 50_000
+
 pub fn plan(study: Study, effort: Effort = 1) -> Design {
   claim if succeeds { result.study == study }
 
-  masks = find_masks(study, effort * work_per_effort)
+  masks =
+    separate_every_pair(study) else improve(study, find_masks(study, effort * work_per_effort))
   Design(study, masks) catch _ { panic("the search keeps the important effects apart") }
 }
 
@@ -32,7 +39,7 @@ fn find_masks(study: Study, total_work: Int) -> List<Mask> {
     length = shortest_attempt << (attempt.trailing_zeros() / 2 * 2)
     var work = min(length, work_left)
     work_left -= work
-    match search(study, edit rng, edit work) {
+    match search(study, :nothing_more, edit rng, edit work) {
       :found(masks) => return masks
       :impossible => fail NoPlan.impossible
       :unfinished => work_left += work  // It may have gone past 0.
@@ -40,4 +47,48 @@ fn find_masks(study: Study, total_work: Int) -> List<Mask> {
   }
 
   fail NoPlan.gave_up
+}
+
+// With trials to spare, every pair can have its own mask, and nothing is better than that.
+fn separate_every_pair(study: Study) -> List<Mask>? {
+  count = study.settings.size
+  if count * (count + 1) / 2 >= study.trials { return none }
+  var pairs = List<Pair>(), rng = random.new(1)
+  for second in 0..count {
+    for first in 0..second { pairs.push(Pair { first, second }) }
+  }
+
+  widened = Study { ..study, pairs }
+
+  // Odd masks go first, as they also keep each pair apart from every three settings.
+  for goal in [Goal.odd_masks, Goal.nothing_more] {
+    var work = improving_attempt
+    if search(widened, goal, edit rng, edit work) is :found(masks) { return masks }
+  }
+
+  none
+}
+
+// Returns the least confused of many polished assignments, or `first` if none is better.
+fn improve(study: Study, first: [Mask]) -> List<Mask> {
+  var rng = random.new(1), work_left = improving_work, no_work = 0
+  var best = polish(study, first, edit no_work), goals = copy Goal.all[..]
+  for _ in 0..improving_rounds {
+    for goal in copy goals {
+      if work_left <= 0 or best.confusion == Confusion {} { return best.masks }
+      var work = improving_attempt
+      outcome = search(study, goal, edit rng, edit work)
+      work_left -= improving_attempt - work
+      match outcome {
+        :found(masks) => {
+          candidate = polish(study, masks, edit work_left)
+          if candidate.confusion < best.confusion { best = candidate }
+        }
+        :impossible => goals.retain(other => other != goal)
+        :unfinished => {}
+      }
+    }
+  }
+
+  best.masks
 }

@@ -30,3 +30,52 @@ test "more important effects than masks is impossible" {
 test "a search that's cut short gives up, and doesn't say impossible" {
   expect find_masks(study_of(32, 7, all_pairs(7)), 10) fails :gave_up
 }
+
+// Counts the sets of `size` masks whose XOR is `target`.
+fn sets_that_xor_to(target: Mask, size: Int, masks: [Mask]) -> Int {
+  if size == 0 { return Int(target == 0) }
+  if masks.is_empty() { return 0 }
+  sets_that_xor_to(target, size, masks[1..])
+    + sets_that_xor_to(target ^ masks[0], size - 1, masks[1..])
+}
+
+// These are the numbers of words of lengths three and four in the best designs of Chen, Sun and
+// Wu's catalogue (1993).
+test "with no pairs named, it finds the designs of minimum aberration" {
+  (trials, settings, threes, fours) = each(
+    (8, 4, 0, 1),
+    (8, 5, 2, 1),
+    (16, 5, 0, 0),
+    (16, 6, 0, 3),
+    (16, 8, 0, 14),
+    (16, 9, 4, 14),
+    (16, 12, 16, 39),
+    (32, 6, 0, 0),
+    (32, 7, 0, 1),
+    (32, 8, 0, 3),
+    (32, 9, 0, 6),
+    (32, 10, 0, 10),
+    (32, 11, 0, 25),
+    (32, 12, 0, 38),
+    (32, 16, 0, 140),
+    (32, 17, 8, 140),
+    (64, 8, 0, 0),
+    (64, 12, 0, 6),
+  )
+  masks = plan(study_of(trials, settings)).masks
+  expect (sets_that_xor_to(0, 3, masks), sets_that_xor_to(0, 4, masks)) == (threes, fours)
+}
+
+test "twelve settings stay clear of every pair, with a few pairs named" {
+  var rng = random.new(each(0..30))
+  masks = plan(study_of(32, 12, rng.sample(all_pairs(12), rng.between(1, 10)))).masks
+  expect sets_that_xor_to(0, 3, masks) == 0
+}
+
+test "no trial repeats another, unless there are more trials than combinations" (seed: u32) {
+  var rng = random.new(seed)
+  settings = rng.between(1, 12)
+  design = plan(study_of(32, settings, rng.sample(all_pairs(settings), rng.below(6))))
+  rows = List.filled_by(32, trial => design.masks.map(mask => (mask & u16(trial)).count_ones() % 2))
+  expect Set.of(rows).size == min(32, 1 << settings)
+}

@@ -5,18 +5,28 @@ import ./mask_set { MaskSet }
 import ./masks { Mask }
 import ./study { Study }
 
+// What the search asks of an assignment, besides keeping the important effects apart.
+pub type Goal =
+  | odd_masks  // Each setting has an odd number of bits. Pairs have even, so the two can't share.
+  // No setting shares with any pair. This finds more than odd_masks, but is slower.
+  | clear_settings
+  | nothing_more
+
 pub type Outcome = found(List<Mask>) | impossible | unfinished
 
 // Searches until it knows the answer, or meets a dead end with no work left. `work` counts down, by
 // about one for each word of a set that's filtered.
-pub fn search(study: Study, edit rng: Rng, edit work: Int) -> Outcome {
+pub fn search(study: Study, goal: Goal, edit rng: Rng, edit work: Int) -> Outcome {
   if spare_masks(study) < 0 or breaks_parity(study) { return :impossible }
+
+  // One setting's pairs all have different masks, and these goals let no setting have any of them.
+  if goal != :nothing_more and 2 * study.settings.size > study.trials { return :impossible }
   match study.trials {
-    2..=64 => search_in<1>(study, edit rng, edit work)
-    65..=256 => search_in<4>(study, edit rng, edit work)
-    257..=1024 => search_in<16>(study, edit rng, edit work)
-    1025..=8192 => search_in<128>(study, edit rng, edit work)
-    else => search_in<1024>(study, edit rng, edit work)
+    2..=64 => search_in<1>(study, goal, edit rng, edit work)
+    65..=256 => search_in<4>(study, goal, edit rng, edit work)
+    257..=1024 => search_in<16>(study, goal, edit rng, edit work)
+    1025..=8192 => search_in<128>(study, goal, edit rng, edit work)
+    else => search_in<1024>(study, goal, edit rng, edit work)
   }
 }
 
@@ -41,21 +51,24 @@ type Step<words> {
   setting: Size,
   untried: MaskSet<words>,
   allowed_before: MaskSet<words>,
+  fit_goal_before: MaskSet<words>,
   span: Int,  // The masks of the earlier steps XOR to just the masks below this power of two.
 }
 
 type Search<words> {
   trials: Int,
+  goal: Goal,
   partners: List<List<Size>>,
   groups: List<Group>,
   masks: List<Mask>,              // This has 0 for a setting that isn't placed.
   free: MaskSet<words>,           // No important effect has these masks.
+  fit_goal: MaskSet<words>,       // The goal lets the next setting have these masks.
   allowed: List<MaskSet<words>>,  // For each group, this has the masks that haven't failed.
   steps: List<Step<words>> = [],
 }
 
-simd fn search_in<words>(study: Study, edit rng: Rng, edit work: Int) -> Outcome {
-  var state = start<words>(study)
+simd fn search_in<words>(study: Study, goal: Goal, edit rng: Rng, edit work: Int) -> Outcome {
+  var state = start<words>(study, goal)
   while state.steps.size < state.masks.size {
     state.begin_step(edit work)
     while not state.place_next_mask(edit rng) {
@@ -69,9 +82,13 @@ simd fn search_in<words>(study: Study, edit rng: Rng, edit work: Int) -> Outcome
   :found(state.masks)
 }
 
-fn start<words>(study: Study) -> Search<words> {
-  var free = mask_set.empty<words>()
-  for mask in 1..study.trials { free.add(u16(mask)) }
+fn start<words>(study: Study, goal: Goal) -> Search<words> {
+  var free = mask_set.empty<words>(), fit_goal = mask_set.empty<words>()
+  for mask in 1..study.trials {
+    free.add(u16(mask))
+    if goal != :odd_masks or mask.count_ones() % 2 == 1 { fit_goal.add(u16(mask)) }
+  }
+
   partners = study.partners()
   groups = group_settings(partners)
   Search {
@@ -81,6 +98,8 @@ fn start<words>(study: Study) -> Search<words> {
     partners,
     groups,
     free,
+    goal,
+    fit_goal,
   }
 }
 
@@ -112,6 +131,7 @@ inline fn Search.begin_step(edit self, edit work: Int) {
     // Settings with no partners go last, since any mask that's left will do for them.
     if @partners[setting].is_empty() and fewest != Int.max_value() { break }
     var open = @free
+    open.keep(@fit_goal)
     open.keep(@allowed[index])
     for partner in @partners[setting] {
       if @masks[partner] != 0 { open.keep_xored(@free, @masks[partner]) }
@@ -127,6 +147,7 @@ inline fn Search.begin_step(edit self, edit work: Int) {
     if count < fewest { (chosen, untried, fewest) = (index, open, count) }
   }
 
+  if @goal == :clear_settings { work -= @masks.size }
   setting = @groups[chosen].members[@groups[chosen].placed]
   span = if @steps.last() is some(last) {
     max(last.span, 1 << @masks[last.setting].bit_width())
@@ -135,7 +156,14 @@ inline fn Search.begin_step(edit self, edit work: Int) {
   }
 
   @groups[chosen].placed += 1
-  @steps.push(Step { group: chosen, setting, untried, allowed_before: @allowed[chosen], span })
+  @steps.push(Step {
+    group: chosen,
+    setting,
+    untried,
+    allowed_before: @allowed[chosen],
+    fit_goal_before: @fit_goal,
+    span,
+  })
 }
 
 // Returns false if the latest step has no masks left to try.
@@ -146,6 +174,12 @@ inline fn Search.place_next_mask(edit self, edit rng: Rng) -> Bool {
   @free.remove(mask)
   for partner in @partners[step.setting] {
     if @masks[partner] != 0 { @free.remove(mask ^ @masks[partner]) }
+  }
+
+  if @goal == :clear_settings {
+    for other in @masks {
+      if other != 0 { @fit_goal.remove(mask ^ other) }
+    }
   }
 
   @masks[step.setting] = mask
@@ -168,6 +202,7 @@ inline fn Search.take_back_mask(edit self) {
     if @masks[partner] != 0 { @free.add(mask ^ @masks[partner]) }
   }
 
+  @fit_goal = step.fit_goal_before
   @allowed[step.group].remove(mask)
 }
 

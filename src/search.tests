@@ -2,12 +2,15 @@ import ./samples { all_pairs, has_no_collision, study_of }
 
 // Tries every mask for every setting in order, with no shortcuts but one: any two different masks
 // can be relabeled as 1 and 2.
-fn plain_search(study: Study, edit masks: List<Mask>) -> Bool {
+fn plain_search(study: Study, goal: Goal, edit masks: List<Mask>) -> Bool {
   if masks.size == study.settings.size { return true }
   for mask in 1..study.trials {
     if masks.size < 2 and mask != masks.size + 1 { continue }
     masks.push(u16(mask))
-    if fits_so_far(study, masks) and plain_search(study, edit masks) { return true }
+    if fits_so_far(study, masks) and meets(goal, masks) and plain_search(study, goal, edit masks) {
+      return true
+    }
+
     _ = masks.pop()
   }
 
@@ -28,11 +31,19 @@ fn fits_so_far(study: Study, masks: [Mask]) -> Bool {
   true
 }
 
-fn is_possible(study: Study) -> Bool {
+fn meets(goal: Goal, masks: [Mask]) -> Bool {
+  match goal {
+    :odd_masks => masks.all(mask => mask.count_ones() % 2 == 1)
+    :clear_settings => masks.all(a => masks.all(b => not masks.has(a ^ b)))
+    :nothing_more => true
+  }
+}
+
+fn is_possible(study: Study, goal: Goal = :nothing_more) -> Bool {
   var rng = random.new(1), work = Int.max_value()
-  match search(study, edit rng, edit work) {
+  match search(study, goal, edit rng, edit work) {
     :found(masks) => {
-      expect has_no_collision(study, masks)
+      expect has_no_collision(study, masks) and meets(goal, masks)
       true
     }
     :impossible => false
@@ -41,8 +52,10 @@ fn is_possible(study: Study) -> Bool {
 }
 
 fn expect_plain_answer(study: Study) {
-  var masks = List<Mask>()
-  expect is_possible(study) == plain_search(study, edit masks)
+  for goal in Goal.all {
+    var masks = List<Mask>()
+    expect is_possible(study, goal) == plain_search(study, goal, edit masks)
+  }
 }
 
 test "agrees with a plain search on every study of up to five settings" {
@@ -75,10 +88,10 @@ test "matches the published limits for studies in which every pair is important"
 
 test "works with each size of set" {
   trials = each(64, 128, 256, 512, 1024, 2048, 8192, 16_384, 65_536)
-  expect is_possible(study_of(trials, 20, List.filled_by(19, i => (i, i + 1))))
+  expect is_possible(study_of(trials, 20, List.filled_by(19, i => (i, i + 1))), each(Goal.all))
 }
 
 test "running out of work isn't taken for impossible" {
   var rng = random.new(1), work = 0
-  expect search(study_of(32, 7, all_pairs(7)), edit rng, edit work) == :unfinished
+  expect search(study_of(32, 7, all_pairs(7)), :nothing_more, edit rng, edit work) == :unfinished
 }
