@@ -5,6 +5,13 @@ import ./study { Pair, Study }
 
 pub type Effect = setting(Size) | pair(Pair)
 
+pub fn Effect.name_in(self, study: Study) -> Text {
+  match self {
+    :setting(i) => study.settings[i].name
+    :pair(pair) => "{study.settings[pair.first].name} × {study.settings[pair.second].name}"
+  }
+}
+
 // Two important effects have the same mask.
 pub data Collision { earlier: Effect, later: Effect }
 

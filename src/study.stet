@@ -40,6 +40,11 @@ pub fn Study.parse(text: Str) -> Study {
   Study { trials, settings: draft.settings, pairs: pairs.keys() }
 }
 
+pub fn Study.summary(self) -> Text {
+  settings = @settings.size.with_noun("setting", "settings")
+  "{settings} and {@pairs.size.with_noun("suspected pair", "suspected pairs")}"
+}
+
 // Returns, for each setting, the settings that it's suspected of interacting with, in order.
 pub fn Study.partners(self) -> List<List<Size>> {
   var partners = List.filled(@settings.size, List<Size>())
