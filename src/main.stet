@@ -5,18 +5,26 @@ import system
 import ./design { Design }
 import ./planner { Effort }
 import ./report
+import ./sheet
 import ./study { Study }
 
 // Plans a two-level experiment with few trials and many settings, and ranks what it finds.
 type Command =
-  | plan(study: cli.File, PlanOptions)  // show the masks, and which effects share them
+  | plan(study: cli.File, PlanOptions)    // show the masks, and which effects share them
+  | sheet(study: cli.File, SheetOptions)  // print a shuffled run sheet, as CSV
 
 data PlanOptions {
   effort: Effort = 1,  // search N times as long before giving up
 }
 
+data SheetOptions {
+  effort: Effort = 1,  // search N times as long before giving up
+  seed: Int?,          // shuffle the same way as an earlier sheet
+}
+
 Command is cli.Cli
 PlanOptions is cli.Cli
+SheetOptions is cli.Cli
 
 table Exit    | code: u8 {
   impossible  | 1
@@ -60,9 +68,19 @@ fn plan(study: Study, effort: Effort) -> Design {
   }
 }
 
+fn new_seed() -> Int {
+  seed = Random.below(1_000_000_000)
+  io.print_error("To print this order again, add --seed {seed}")
+  seed
+}
+
 fn run(command: Command) -> Text {
   match command {
     :plan(study, options) => report.plan_report(plan(read_study(study), options.effort))
+    :sheet(study, options) => {
+      design = plan(read_study(study), options.effort)
+      sheet.blank_sheet(design, options.seed else new_seed())
+    }
   }
 }
 

@@ -67,3 +67,29 @@ test "a study that can't be read exits with 2" with scenarios {
     expect run_command("plan oven --effort 0").exit_code == 2
   })
 }
+
+test "sheet prints the trials in a shuffled order" with scenarios {
+  expected = """
+    run,trial,Heat,Time,Fan,Rack,result
+    1,5,200 °C,long,off,low,
+    2,8,180 °C,short,off,low,
+    3,1,200 °C,long,on,high,
+    4,3,200 °C,short,on,low,
+    5,2,180 °C,long,on,low,
+    6,7,200 °C,short,off,high,
+    7,4,180 °C,short,on,high,
+    8,6,180 °C,long,off,high,
+
+    """
+  with_tool(() => {
+    expect run_command("sheet oven --seed 1") == CommandResult { stdout: "\u{feff}{expected}" }
+  })
+}
+
+test "with no seed, sheet says how to get the same order again" with scenarios {
+  with_tool(() => {
+    first = run_command("sheet oven")
+    option = first.stderr.trim().trim_prefix("To print this order again, add ")
+    expect run_command("sheet oven {option}") == CommandResult { stdout: first.stdout }
+  })
+}

@@ -1,0 +1,119 @@
+import random
+import ./samples { study_of }
+import ./sheet { blank_sheet }
+
+// Returns the design's sheet, with ten times each trial's number as its result.
+fn filled_rows(design: Design, seed: Int = 1) -> List<List<Text>> {
+  var rows = csv.rows(blank_sheet(design, seed), ',')
+  for edit row in rows[1..] { row[row.size - 1] = "{row[1]}0" }
+  rows
+}
+
+fn as_csv(rows: [List<Text>]) -> Text {
+  var writer = csv.Writer.for_programs(',')
+  for row in rows { writer.write_row(row) }
+  writer.take_text()
+}
+
+fn refusal(study: Study, text: Str) -> Text {
+  _ = read(study, text) catch e { return e.message }
+  "accepted"
+}
+
+fn small() -> Design { Design(study_of(8, 3), [1, 2, 7]) }
+
+// Returns the sheet of `small`, sorted so that row n is trial n, and is on line n + 1.
+fn small_rows() -> List<List<Text>> {
+  var rows = filled_rows(small())
+  rows[1..].sort_by(row => row[1][..])
+  rows
+}
+
+test "reads back the masks and results, in any order" (seed: Int) {
+  var rng = random.new(seed)
+  trials = each(2, 4, 32)
+  masks = rng.sample(List.filled_by(trials - 1, i => u16(i + 1)), rng.between(1, trials - 1))
+  study = study_of(trials, masks.size)
+  experiment = read(study, as_csv(filled_rows(Design(study, masks), seed)))
+  expect experiment.design.masks == masks
+  expect experiment.results == List.filled_by(trials, i => F64(10 * (i + 1)))
+}
+
+table Piece | text: Str {
+  mark      | "'"
+  equals    | "="
+  minus     | "-"
+  comma     | ","
+  quote     | "\""
+  space     | " "
+  zero      | "0"
+  letter    | "a"
+  kanji     | "高"
+}
+
+test "reads back any names and levels" (name: List<Piece>, low: List<Piece>, high: List<Piece>) {
+  words = [name, low, high].map(pieces => pieces.map(piece => piece.text).join(""))
+  study = Study.parse("trials 4\nsetting {words.join(" | ")}") catch _ { return }
+  expect read(study, as_csv(filled_rows(Design(study, [3])))).design.masks == [3]
+}
+
+test "allows what people do in a spreadsheet" {
+  text =
+    "\u{feff}Result,notes,a,TRIAL,\r\n 1.5E-3 ,\"rain, all day\",LOW ,2,\r\n,,,,\r\n-4,,high,1,\r\n"
+  expect read(study_of(2, 1), text).results == [-4.0, 0.0015]
+}
+
+test "names the line of any one level that's altered" {
+  (trial, column) = (each(1..=8), each(2..5))
+  var rows = small_rows()
+  rows[trial][column] = if rows[trial][column] == "low" { "high" } else { "low" }
+  expect refusal(small().study, as_csv(rows))
+    == "line {trial + 1}: {rows[0][column]} isn't at the level that was planned for trial {trial}"
+}
+
+test "refuses a cell that doesn't fit" {
+  (row, column, cell, message) = each(
+    (0, 2, "D", `no column is named "A"`),
+    (0, 0, "b", `more than one column is named "B"`),
+    (3, 1, "2", "line 4: trial 2 is already on line 3"),
+    (3, 1, "9", `line 4: the trial has to be from 1 to 8, and not "9"`),
+    (3, 1, "0", `line 4: the trial has to be from 1 to 8, and not "0"`),
+    (3, 2, "mid", `line 4: A has to be "low" or "high", and not "mid"`),
+    (3, 5, " ", "line 4: the result is missing"),
+    (3, 5, "1,5", `line 4: the result has to be a number, and not "1,5"`),
+    (3, 5, "NaN", `line 4: the result has to be a number, and not "NaN"`),
+    (3, 5, "1e300", "line 4: the result is too large or too small"),
+  )
+  var rows = small_rows()
+  rows[row][column] = cell
+  expect refusal(small().study, as_csv(rows)) == message
+}
+
+test "refuses a sheet that isn't whole" {
+  study = small().study
+  expect refusal(study, "") == "it's empty"
+  expect refusal(study, as_csv(small_rows()[..8])) == "trial 8 is missing"
+  expect refusal(study, as_csv(small_rows()).trim() + ",5")
+    == "line 9: it has 7 cells, and the heading has 6"
+}
+
+test "refuses a sheet that doesn't match the study" {
+  var study = small().study, rows = small_rows()
+  study.settings[0] = Setting { name: "A", low: "high", high: "low" }
+  expect refusal(study, as_csv(rows))
+    == "A has its low and high levels the other way round in the study"
+
+  for edit row in rows[1..] { row[2] = "high" }
+  expect refusal(small().study, as_csv(rows)) == "the levels of A aren't those of any run sheet"
+
+  crowded = as_csv(filled_rows(Design(study_of(8, 3), [1, 2, 3])))
+  expect refusal(study_of(8, 3, [(0, 1)]), crowded)
+    == `these trials can't tell "C" from "A × B", and the study names both`
+}
+
+test "damage never makes it panic" (position: u16, byte: u8?) {
+  var bytes = as_csv(small_rows()).into_bytes()
+  at = Int(position) % bytes.size
+  if byte is some(other) { bytes[at] = other } else { bytes.truncate(at) }
+  _ = refusal(small().study, bytes.utf8_lossy())
+}

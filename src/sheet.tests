@@ -1,0 +1,41 @@
+import ./samples { study_of }
+import ./study { Study }
+
+fn twelve() -> Design {
+  Design(study_of(32, 12), [1, 2, 4, 8, 16, 7, 11, 13, 14, 19, 21, 31])
+}
+
+test "the printed columns are balanced, alone and in pairs" (seed: Int) {
+  rows = csv.rows(blank_sheet(twelve(), seed), ',')
+  expect rows[0].join(",") == "run,trial,A,B,C,D,E,F,G,H,I,J,K,L,result"
+  runs = rows[1..]
+  numbers = List.filled_by(32, i => "{i + 1}")
+  expect runs.map(row => row[0]) == numbers
+  expect runs.map(row => row[1]).sorted() == numbers.sorted()
+  for a in 2..14 {
+    expect runs.count(row => row[a] == "high") == 16
+    for b in 2..a {
+      for levels in ["low low", "low high", "high low", "high high"] {
+        expect runs.count(row => "{row[a]} {row[b]}" == levels) == 8
+      }
+    }
+  }
+}
+
+test "the seed decides the order" {
+  expect blank_sheet(twelve(), 1) == blank_sheet(twelve(), 1)
+  expect blank_sheet(twelve(), 1) != blank_sheet(twelve(), 2)
+}
+
+test "a spreadsheet won't run, convert or garble a level" {
+  study = Study.parse("trials 2\nsetting 温度 | =1+1 | 3-4")
+  sheet = blank_sheet(Design(study, [1]), 1)
+  expect sheet.starts_with("\u{feff}run,trial,温度,result\n")
+  expect csv.rows(sheet, ',')[1..].map(row => row[2]).sorted() == ["'3-4", "'=1+1"]
+}
+
+test "a number is only marked if a spreadsheet would change it" {
+  (levels, cells) = each(("-1 | 1.5", "-1 1.5"), ("0.50 | 2", "'0.50 2"))
+  sheet = blank_sheet(Design(Study.parse("trials 2\nsetting Gap | {levels}"), [1]), 1)
+  expect csv.rows(sheet, ',')[1..].map(row => row[2]).sorted().join(" ") == cells
+}
