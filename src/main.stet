@@ -3,15 +3,18 @@ import cli
 import io
 import system
 import ./design { Design }
+import ./filled_sheet { Experiment }
 import ./planner { Effort }
+import ./ranking
 import ./report
 import ./sheet
 import ./study { Study }
 
 // Plans a two-level experiment with few trials and many settings, and ranks what it finds.
 type Command =
-  | plan(study: cli.File, PlanOptions)    // show the masks, and which effects share them
-  | sheet(study: cli.File, SheetOptions)  // print a shuffled run sheet, as CSV
+  | plan(study: cli.File, PlanOptions)      // show the masks, and which effects share them
+  | sheet(study: cli.File, SheetOptions)    // print a shuffled run sheet, as CSV
+  | rank(study: cli.File, sheet: cli.File)  // rank the effects, from a sheet with its results
 
 data PlanOptions {
   effort: Effort = 1,  // search N times as long before giving up
@@ -51,6 +54,11 @@ fn read_study(file: cli.File) -> Study {
   Study.parse(text) catch e { fail bad_file(file, e.message) }
 }
 
+fn read_experiment(study: Study, file: cli.File) -> Experiment {
+  text = read_text(file)
+  filled_sheet.read(study, text) catch e { fail bad_file(file, e.message) }
+}
+
 fn plan(study: Study, effort: Effort) -> Design {
   planner.plan(study, effort) catch reason {
     subject = study.summary()
@@ -80,6 +88,10 @@ fn run(command: Command) -> Text {
     :sheet(study, options) => {
       design = plan(read_study(study), options.effort)
       sheet.blank_sheet(design, options.seed else new_seed())
+    }
+    :rank(study, filled) => {
+      experiment = read_experiment(read_study(study), filled)
+      report.ranking_report(experiment.design, ranking.rank(experiment))
     }
   }
 }

@@ -93,3 +93,52 @@ test "with no seed, sheet says how to get the same order again" with scenarios {
     expect run_command("sheet oven {option}") == CommandResult { stdout: first.stdout }
   })
 }
+
+// The results are 50 + 5 Heat - 2 Fan + 1 Heat × Time, with high as 1 and low as -1. An estimate
+// is the whole change from low to high, so it's twice that.
+const oven_results: Str = """
+  run,trial,Heat,Time,Fan,Rack,result
+  1,5,200 °C,long,off,low,58
+  2,8,180 °C,short,off,low,48
+  3,1,200 °C,long,on,high,54
+  4,3,200 °C,short,on,low,52
+  5,2,180 °C,long,on,low,42
+  6,7,200 °C,short,off,high,56
+  7,4,180 °C,short,on,high,44
+  8,6,180 °C,long,off,high,46
+  """
+
+test "rank finds the effects, and lists what each could be confused with" with scenarios {
+  expected = """
+    The mean of the 8 results is 50.0.
+
+    Rank  Estimate  Size              Mask  Effect
+       1     +10.0  ################  001   Heat
+       2      -4.0  ######            100   Fan
+       3      +2.0  ###               011   Heat × Time (suspected)
+                                              or Fan × Rack
+       4       0.0                    010   Time
+       5       0.0                    101   Heat × Fan
+                                              or Time × Rack
+       6       0.0                    110   Heat × Rack
+                                              or Time × Fan
+       7       0.0                    111   Rack
+
+    An estimate is the mean result where its effect is high, less the mean where it's low.
+    A pair is high where its two settings are both high or both low.
+    The trials can't tell apart the effects that are joined by "or", as they share a mask.
+    Interactions of three or more settings aren't listed.
+
+    """
+  with_tool(() => {
+    write_file("results", oven_results)
+    expect run_command("rank oven results") == CommandResult { stdout: expected }
+  })
+}
+
+test "rank refuses a sheet with no results" with scenarios {
+  with_tool(() => {
+    write_file("blank", run_command("sheet oven").stdout)
+    expect run_command("rank oven blank") == refused(2, "blank: line 2: the result is missing")
+  })
+}

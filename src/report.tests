@@ -1,0 +1,65 @@
+import csv
+import random
+import ./filled_sheet { Experiment }
+import ./planner
+import ./samples { all_pairs, study_of }
+import ./sheet
+
+// Works out each setting's and pair's column from the printed sheet, with no use of masks.
+fn columns_by_name(design: Design) -> Map<Text, List<Bool>> {
+  var rows = csv.rows(sheet.blank_sheet(design, 1), ',')
+  heading = rows.remove(0)
+  rows.sort_by(row => row[1].to_int() else panic("it's a trial's number"))
+  var columns = Map<Text, List<Bool>>()
+  for a in 2..heading.size - 1 {
+    columns[heading[a]] = rows.map(row => row[a] == "high")
+    for b in a + 1..heading.size - 1 {
+      columns["{heading[a]} × {heading[b]}"] = rows.map(row => row[a] == row[b])
+    }
+  }
+
+  columns
+}
+
+// Returns the names in the report's first entry.
+fn top_names(report: Str) -> List<Text> {
+  lines = report.lines()
+  at = lines[2].find_bytes("Effect") else panic("the third line is the heading")
+  var names: List<Text> = [lines[3][at..].trim_suffix(" (suspected)")]
+  for line in lines[4..] { names.push(line.trim().strip_prefix("or ") else break) }
+  names
+}
+
+test "a lone effect comes first, with just the effects whose columns match its own" (seed: u32) {
+  var rng = random.new(seed)
+  settings = rng.between(2, 20)
+  design = planner.plan(study_of(32, settings, rng.sample(all_pairs(settings), rng.below(5))))
+  columns = columns_by_name(design)
+  real = rng.choice(columns.values()) else panic("there are settings")
+  experiment = Experiment { design, results: real.map(high => if high { 7.5 } else { 5.0 }) }
+  report = ranking_report(design, ranking.rank(experiment))
+  expect report.lines()[3].starts_with("   1     +2.50  ####")
+  expect report.lines().count(line => line.contains("#")) == 1
+  expect top_names(report).sorted() == columns.keys().filter(name => columns[name] == real).sorted()
+}
+
+fn report_of(results: [F64]) -> Text {
+  design = Design(study_of(4, 1), [1])
+  ranking_report(design, ranking.rank(Experiment { design, results: results.map(r => r) }))
+}
+
+test "results that never change have no bars" {
+  (result, mean) = each((0.0, "0"), (0.004, "0.00400"), (-1200.0, "-1200"))
+  report = report_of([result; 4])
+  expect report.starts_with("The mean of the 4 results is {mean}.")
+  expect not report.contains("#")
+}
+
+test "a mask with no setting or pair is still listed" {
+  expect top_names(report_of([1.0, 1.0, 2.0, 2.0])) == ["(noise, or three or more settings)"]
+}
+
+test "the largest and smallest results can be printed" {
+  expect report_of([1e60, -1e60, 1e-60, 0.0]).contains("#")
+  expect report_of([1.000_000_000_000_1e-60, 1e-60, 1e-60, 1e-60]).contains("#")
+}
