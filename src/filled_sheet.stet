@@ -4,7 +4,7 @@ import csv
 import unicode
 import ./design { Design }
 import ./masks { Mask, is_high }
-import ./study { Setting, Study, result_column, trial_column }
+import ./study { Setting, Study, result_column, run_column, trial_column }
 import ./walsh
 
 // The range lets every estimate be printed without an exponent, in at most 100 decimal places.
@@ -16,10 +16,10 @@ pub data Experiment { design: Design, results: List<Measurement> }
 
 pub data BadSheet { message: Text }
 
-// One row of the sheet, with a level for each of the study's settings.
-data Run { line: Int, is_high: List<Bool>, result: Measurement }
+// One row of the sheet, with a level for each of the study's settings. `notes` has its other cells.
+data Run { line: Int, is_high: List<Bool>, result: Measurement, notes: List<Text> }
 
-data Columns { count: Size, trial: Size, settings: List<Size>, result: Size }
+data Columns { count: Size, trial: Size, settings: List<Size>, result: Size, notes: List<Size> }
 
 pub fn read(study: Study, text: Str) -> Experiment {
   runs = read_runs(study, text) catch csv.ParseError(e) { fail BadSheet { message: "{e}" } }
@@ -39,7 +39,8 @@ fn mistake(line: Int, message: Str) -> BadSheet { BadSheet { message: "line {lin
 fn read_runs(study: Study, text: Str) -> List<Run> {
   var reader = csv.reader(text, ',')
   if not reader.next() { fail BadSheet { message: "it's empty" } }
-  columns = find_columns(study, reader.row)
+  heading = reader.row
+  columns = find_columns(study, heading)
 
   var by_trial = Map<Int, Run>()
   while reader.next() {
@@ -63,6 +64,7 @@ fn read_runs(study: Study, text: Str) -> List<Run> {
       line,
       is_high: levels,
       result: read_result(reader.row[columns.result], line),
+      notes: columns.notes.map(at => cell_key(reader.row[at])),
     }
   }
 
@@ -72,7 +74,24 @@ fn read_runs(study: Study, text: Str) -> List<Run> {
       else fail BadSheet { message: "trial {trial} is missing" })
   }
 
+  for i, at in columns.notes {
+    if follows_a_mask(runs.map(run => run.notes[i])) {
+      fail BadSheet {
+        message: "\"{heading[at]}\" varies as a setting does, but isn't in the study",
+      }
+    }
+  }
+
   runs
+}
+
+// If a setting were dropped from the study and its column taken for notes, the estimates wouldn't
+// list it among the effects that they could be confused with.
+fn follows_a_mask(cells: [Text]) -> Bool {
+  if Set.of(cells).size != 2 or cells.has("") { return false }
+  var agreement = cells.map(cell => if cell == cells[0] { 1 } else { -1 })
+  walsh.transform(edit agreement)
+  agreement.has(cells.size)
 }
 
 // Columns are found by name, so people can move them, and add their own for notes.
@@ -82,7 +101,12 @@ fn find_columns(study: Study, heading: [Text]) -> Columns {
   trial = find_column(positions, trial_column)
   var settings = List<Size>()
   for setting in study.settings { settings.push(find_column(positions, setting.name)) }
-  Columns { count: heading.size, trial, settings, result: find_column(positions, result_column) }
+  result = find_column(positions, result_column)
+  known = Set.of(settings + [trial, result])
+  notes = List
+    .filled_by(heading.size, at => Size(at))
+    .filter(at => not known.has(at) and cell_key(heading[at]) != run_column)
+  Columns { count: heading.size, trial, settings, result, notes }
 }
 
 fn find_column(positions: Map<Text, List<Size>>, name: Str) -> Size {

@@ -117,3 +117,15 @@ test "damage never makes it panic" (position: u16, byte: u8?) {
   if byte is some(other) { bytes[at] = other } else { bytes.truncate(at) }
   _ = refusal(small().study, bytes.utf8_lossy())
 }
+
+test "a setting that was dropped from the study isn't taken for notes" {
+  var rows = small_rows()
+  expect refusal(study_of(8, 2), as_csv(rows))
+    == `"C" varies as a setting does, but isn't in the study`
+
+  for trial, edit row in rows {
+    row.push(if trial <= 3 { "Sato" } else { "Ito" })
+  }
+
+  expect refusal(small().study, as_csv(rows)) == "accepted"
+}
