@@ -28,9 +28,23 @@ study() {
   }'
 }
 
-study 32 12 4 > twelve
-expect_exit 0 "$PROGRAM" plan twelve
-expect_text out '32 trials keep 12 settings and 6 suspected pairs apart.'
+# Plans a study and fills in its sheet, with results that only S3 and the pair of S1 and S2 change.
+# The ranking has to find those two.
+expect_effects_found() {
+  study "$@" > study
+  expect_exit 0 "$PROGRAM" plan study
+  expect_text out "$1 trials keep $2 settings"
+  expect_exit 0 "$PROGRAM" sheet study
+  awk -F, 'NR == 1 { print; next } { print $0 (10 + 4 * ($5 == "high") - ($3 == $4)) }' out > filled
+  expect_exit 0 "$PROGRAM" rank study filled
+  grep -q '^ *1  *+4.00 .* S3$' out
+  grep -q '^ *2  *-1.00 .* S1 × S2 (suspected)$' out
+  grep -q '^ *3  *0.00 ' out
+}
+
+expect_effects_found 32 12 4     # The size in the spec.
+expect_effects_found 512 510 2   # Every mask is taken.
+expect_effects_found 65536 40 8  # The most trials.
 
 # 256 trials hold all the pairs of 17 settings and not of 18, but showing that takes too long.
 study 256 18 18 > hard
