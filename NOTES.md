@@ -15,3 +15,21 @@
    order we ran the trials in.
 6. We're never told that a study is impossible when some assignment would do.
 7. A run sheet with a missing, repeated or altered trial is refused, and never ranked.
+
+## Other rules
+- Among valid assignments, the planner prefers fewer settings that share with a pair, then fewer pairs
+  that share with a suspected one, then fewer that share at all. It may miss the very best.
+- The masks depend only on the study. `--seed` changes just the order of the runs.
+- With more trials than combinations of settings, each combination is run equally often.
+- Names and levels match whatever their case. A name can't have `|`, `*` or `×`, or be `run`, `trial`
+  or `result`. A pair can be written with `×`, and full-width spaces, `｜` and `＊` are accepted.
+- A pair that's named twice counts once.
+- The sheet puts a `'` before a level that a spreadsheet might change or run, and starts with a
+  byte-order mark unless it's all ASCII.
+- `rank` takes the masks from the sheet's `trial` column and levels, and doesn't search again. Rows
+  and columns can be in any order.
+- `rank` ignores extra columns, but refuses one whose two values follow a mask, as a setting's do.
+- `rank` refuses a study that names a pair which shares an important effect's mask on that sheet.
+- A result is 0, or from 1e-60 to 1e60 in size. All are rounded at the 14th digit of the largest.
+- Every mask but 0 is ranked, even one with no setting or pair. Ties are in order of mask. There's no
+  test of significance.
