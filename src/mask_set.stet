@@ -1,5 +1,4 @@
-// A set of masks, with one bit for each. Up to 64 trials it's a single word, and stays in a
-// register.
+// A set of masks, with one bit for each.
 import ./masks { Mask }
 
 // `words` is a power of two, and the masks are below 64 * words.
@@ -27,6 +26,10 @@ pub inline fn MaskSet.remove_xored(edit self, other: MaskSet<words>, offset: Mas
 
 pub inline fn MaskSet.keep(edit self, other: MaskSet<words>) {
   for i in 0..words { @bits[i] &= other.bits[i] }
+}
+
+pub inline fn MaskSet.remove_all(edit self, other: MaskSet<words>) {
+  for i in 0..words { @bits[i] &= ~other.bits[i] }
 }
 
 // Returns the least mask that's at least `start`.

@@ -24,6 +24,10 @@ test "filters by XOR, within words and across them" (others: List<u8>, offset: u
   expect kept.list() == set_of(others.map(mask => mask ^ offset)).list()
   expect rest.list() == all.list().filter(mask => not kept.has(u16(mask)))
 
+  var others_left = copy all
+  others_left.remove_all(kept)
+  expect others_left.list() == rest.list()
+
   rest.keep(kept)
   expect rest.size() == 0
 }

@@ -4,7 +4,7 @@ import random
 import ./design { Design }
 import ./masks { Mask }
 import ./polish { Confusion, polish }
-import ./search { Goal, search }
+import ./search { Goal, Problem }
 import ./study { Pair, Study }
 
 pub type NoPlan = impossible | gave_up
@@ -23,14 +23,18 @@ const improving_attempt = 50_000
 pub fn plan(study: Study, effort: Effort = 1) -> Design {
   claim if succeeds { result.study == study }
 
-  masks =
-    separate_every_pair(study) else improve(study, find_masks(study, effort * work_per_effort))
+  masks = separate_every_pair(study) else separate_important_effects(study, effort)
   Design(study, masks) catch _ { panic("the search keeps the important effects apart") }
+}
+
+fn separate_important_effects(study: Study, effort: Effort) -> List<Mask> {
+  problem = Problem(study)
+  improve(study, problem, find_masks(problem, effort * work_per_effort))
 }
 
 // An unlucky early choice can cost a search far more than starting again would. So most attempts
 // are short, and a few are long enough to show that there's no answer.
-fn find_masks(study: Study, total_work: Int) -> List<Mask> {
+fn find_masks(problem: Problem, total_work: Int) -> List<Mask> {
   var rng = random.new(1), work_left = total_work, attempt = 0
   while work_left > 0 {
     attempt += 1
@@ -39,7 +43,7 @@ fn find_masks(study: Study, total_work: Int) -> List<Mask> {
     length = shortest_attempt << (attempt.trailing_zeros() / 2 * 2)
     var work = min(length, work_left)
     work_left -= work
-    match search(study, :nothing_more, edit rng, edit work) {
+    match problem.search(:nothing_more, edit rng, edit work) {
       :found(masks) => return masks
       :impossible => fail NoPlan.impossible
       :unfinished => work_left += work  // It may have gone past 0.
@@ -58,26 +62,26 @@ fn separate_every_pair(study: Study) -> List<Mask>? {
     for first in 0..second { pairs.push(Pair { first, second }) }
   }
 
-  widened = Study { ..study, pairs }
+  widened = Problem(Study { ..study, pairs })
 
   // Odd masks go first, as they also keep each pair apart from every three settings.
   for goal in [Goal.odd_masks, Goal.nothing_more] {
     var work = improving_attempt
-    if search(widened, goal, edit rng, edit work) is :found(masks) { return masks }
+    if widened.search(goal, edit rng, edit work) is :found(masks) { return masks }
   }
 
   none
 }
 
 // Returns the least confused of many polished assignments, or `first` if none is better.
-fn improve(study: Study, first: [Mask]) -> List<Mask> {
+fn improve(study: Study, problem: Problem, first: [Mask]) -> List<Mask> {
   var rng = random.new(1), work_left = improving_work, no_work = 0
   var best = polish(study, first, edit no_work), goals = copy Goal.all[..]
   for _ in 0..improving_rounds {
     for goal in copy goals {
       if work_left <= 0 or best.confusion == Confusion {} { return best.masks }
       var work = improving_attempt
-      outcome = search(study, goal, edit rng, edit work)
+      outcome = problem.search(goal, edit rng, edit work)
       work_left -= improving_attempt - work
       match outcome {
         :found(masks) => {

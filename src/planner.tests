@@ -28,7 +28,7 @@ test "more important effects than masks is impossible" {
 }
 
 test "a search that's cut short gives up, and doesn't say impossible" {
-  expect find_masks(study_of(32, 7, all_pairs(7)), 10) fails :gave_up
+  expect find_masks(Problem(study_of(32, 7, all_pairs(7))), 10) fails :gave_up
 }
 
 // Counts the sets of `size` masks whose XOR is `target`.

@@ -1,4 +1,5 @@
 // Studies for the tests of several modules, and a slow and obvious check of an assignment.
+import random { Rng }
 import ./masks { Mask, TrialCount }
 import ./study { Pair, Setting, Study }
 
@@ -29,4 +30,29 @@ pub fn all_pairs(settings: Size) -> List<(Int, Int)> {
 
 pub fn separate_pairs(count: Size) -> List<(Int, Int)> {
   List.filled_by(count, i => (2 * i, 2 * i + 1))
+}
+
+// Returns a study that's often tight enough to need backtracking. Some have settings with the same
+// partners, or with none.
+pub fn random_study(trials: TrialCount, edit rng: Rng) -> Study {
+  settings = rng.between(1, min(trials - 1, min(4 * trials.isqrt(), 45)))
+  room = max(0, trials - 1 - settings - rng.below(1 + trials / 3))
+  if rng.below(2) == 0 {
+    return study_of(trials, settings, rng.sample(all_pairs(settings), room))
+  }
+
+  // Two settings are partners if their kinds are, so those of one kind are interchangeable.
+  kinds = List.filled_by(settings, _ => rng.below(settings))
+  var pairs = List<(Int, Int)>()
+  for _ in 0..room {
+    (x, y) = (rng.below(settings), rng.below(settings))
+    for a, kind in kinds {
+      if kind != x { continue }
+      for b in 0..settings {
+        if kinds[b] == y and a != b and pairs.size < room { pairs.push((a, b)) }
+      }
+    }
+  }
+
+  study_of(trials, settings, pairs)
 }

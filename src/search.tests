@@ -1,4 +1,5 @@
-import ./samples { all_pairs, has_no_collision, study_of }
+import ./reference_search { reference_search }
+import ./samples { all_pairs, has_no_collision, random_study, study_of }
 
 // Tries every mask for every setting in order, with no shortcuts but one: any two different masks
 // can be relabeled as 1 and 2.
@@ -41,7 +42,7 @@ fn meets(goal: Goal, masks: [Mask]) -> Bool {
 
 fn is_possible(study: Study, goal: Goal = :nothing_more) -> Bool {
   var rng = random.new(1), work = Int.max_value()
-  match search(study, goal, edit rng, edit work) {
+  match Problem(study).search(goal, edit rng, edit work) {
     :found(masks) => {
       expect has_no_collision(study, masks) and meets(goal, masks)
       true
@@ -93,5 +94,37 @@ test "works with each size of set" {
 
 test "running out of work isn't taken for impossible" {
   var rng = random.new(1), work = 0
-  expect search(study_of(32, 7, all_pairs(7)), :nothing_more, edit rng, edit work) == :unfinished
+  expect Problem(study_of(32, 7, all_pairs(7))).search(:nothing_more, edit rng, edit work)
+    == :unfinished
+}
+
+// Makes several attempts in a row, as the planner does.
+fn expect_reference_attempts(study: Study, work: Int, seed: Int) {
+  problem = Problem(study)
+  var rng = random.new(seed), reference_rng = random.new(seed)
+  for _ in 0..2 {
+    for goal in Goal.all {
+      var left = work, reference_left = work
+      expect problem.search(goal, edit rng, edit left)
+        == reference_search(study, goal, edit reference_rng, edit reference_left)
+      expect left == reference_left
+      expect rng.next() == reference_rng.next()
+    }
+  }
+}
+
+test "matches the reference in its answer, its work and its draws" (seed: u32) {
+  var rng = random.new(seed)
+  study = random_study(each(2, 4, 8, 16, 32, 64, 128, 256, 512), edit rng)
+  expect_reference_attempts(study, rng.below(1 << rng.between(8, 16)), seed)
+}
+
+test "matches the reference on large studies" {
+  var rng = random.new(1)
+  (trials, settings, pairs) = each((1024, 60, 700), (4096, 200, 40), (16_384, 30, 400))
+  expect_reference_attempts(
+    study_of(trials, settings, rng.sample(all_pairs(settings), pairs)),
+    1_000_000,
+    1,
+  )
 }
