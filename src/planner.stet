@@ -4,7 +4,7 @@ import random
 import ./design { Design }
 import ./masks { Mask }
 import ./polish { Confusion, polish }
-import ./search { Goal, Problem }
+import ./search { Goal, Problem, Searcher }
 import ./study { Pair, Study }
 
 pub type NoPlan = impossible | gave_up
@@ -36,6 +36,7 @@ fn separate_important_effects(study: Study, effort: Effort) -> List<Mask> {
 // are short, and a few are long enough to show that there's no answer.
 fn find_masks(problem: Problem, total_work: Int) -> List<Mask> {
   var rng = random.new(1), work_left = total_work, attempt = 0
+  var searcher = Searcher(problem, :nothing_more)
   while work_left > 0 {
     attempt += 1
 
@@ -43,7 +44,7 @@ fn find_masks(problem: Problem, total_work: Int) -> List<Mask> {
     length = shortest_attempt << (attempt.trailing_zeros() / 2 * 2)
     var work = min(length, work_left)
     work_left -= work
-    match problem.search(:nothing_more, edit rng, edit work) {
+    match searcher.attempt(edit rng, edit work) {
       :found(masks) => return masks
       :impossible => fail NoPlan.impossible
       :unfinished => work_left += work  // It may have gone past 0.
@@ -66,8 +67,8 @@ fn separate_every_pair(study: Study) -> List<Mask>? {
 
   // Odd masks go first, as they also keep each pair apart from every three settings.
   for goal in [Goal.odd_masks, Goal.nothing_more] {
-    var work = improving_attempt
-    if widened.search(goal, edit rng, edit work) is :found(masks) { return masks }
+    var searcher = Searcher(widened, goal), work = improving_attempt
+    if searcher.attempt(edit rng, edit work) is :found(masks) { return masks }
   }
 
   none
@@ -76,19 +77,21 @@ fn separate_every_pair(study: Study) -> List<Mask>? {
 // Returns the least confused of many polished assignments, or `first` if none is better.
 fn improve(study: Study, problem: Problem, first: [Mask]) -> List<Mask> {
   var rng = random.new(1), work_left = improving_work, no_work = 0
-  var best = polish(study, first, edit no_work), goals = copy Goal.all[..]
+  var best = polish(study, first, edit no_work)
+  var searchers = Goal.all.map(goal => Searcher(problem, goal)), is_possible = [true; 3]
   for _ in 0..improving_rounds {
-    for goal in copy goals {
+    for i, edit searcher in searchers {
+      if not is_possible[i] { continue }
       if work_left <= 0 or best.confusion == Confusion {} { return best.masks }
       var work = improving_attempt
-      outcome = problem.search(goal, edit rng, edit work)
+      outcome = searcher.attempt(edit rng, edit work)
       work_left -= improving_attempt - work
       match outcome {
         :found(masks) => {
           candidate = polish(study, masks, edit work_left)
           if candidate.confusion < best.confusion { best = candidate }
         }
-        :impossible => goals.retain(other => other != goal)
+        :impossible => is_possible[i] = false
         :unfinished => {}
       }
     }

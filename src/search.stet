@@ -1,6 +1,7 @@
 // A backtracking search for masks that keep the important effects apart. It places the setting with
 // the fewest masks left, and skips assignments that only relabel one that has already failed.
 import random { Rng }
+import ./lane_search { LaneSearch }
 import ./masks { Mask, TrialCount }
 import ./set_search
 import ./study { Study }
@@ -37,14 +38,33 @@ pub fn Problem.new(study: Study) -> Problem {
   }
 }
 
+// Makes attempts at one goal.
+pub type Searcher { problem: read Problem, goal: Goal, method: Method }
+
+type Method = ruled_out | sets | lanes(LaneSearch)
+
+pub fn Searcher.new(problem: Problem, goal: Goal) -> Searcher {
+  // One setting's pairs all have different masks, and these goals let no setting have any of them.
+  is_crowded = goal != :nothing_more and 2 * problem.partners.size > problem.trials
+  method: Method = if problem.is_ruled_out or is_crowded {
+    :ruled_out
+  } else if lane_search.fits(problem) {
+    :lanes(LaneSearch(problem, goal))
+  } else {
+    :sets
+  }
+
+  Searcher { problem, goal, method }
+}
+
 // Searches until it knows the answer, or meets a dead end with no work left. `work` counts down, by
 // `work_to_filter` for each group that's looked at.
-pub fn Problem.search(self, goal: Goal, edit rng: Rng, edit work: Int) -> Outcome {
-  if @is_ruled_out { return :impossible }
-
-  // One setting's pairs all have different masks, and these goals let no setting have any of them.
-  if goal != :nothing_more and 2 * @partners.size > @trials { return :impossible }
-  set_search.search(self, goal, edit rng, edit work)
+pub fn Searcher.attempt(edit self, edit rng: Rng, edit work: Int) -> Outcome {
+  match edit @method {
+    :ruled_out => :impossible
+    :sets => set_search.search(@problem, @goal, edit rng, edit work)
+    :lanes(search) => search.attempt(@problem, edit rng, edit work)
+  }
 }
 
 // The work decides where an attempt stops, and so which masks a study gets. It's charged at this

@@ -42,7 +42,9 @@ fn meets(goal: Goal, masks: [Mask]) -> Bool {
 
 fn is_possible(study: Study, goal: Goal = :nothing_more) -> Bool {
   var rng = random.new(1), work = Int.max_value()
-  match Problem(study).search(goal, edit rng, edit work) {
+  problem = Problem(study)
+  var searcher = Searcher(problem, goal)
+  match searcher.attempt(edit rng, edit work) {
     :found(masks) => {
       expect has_no_collision(study, masks) and meets(goal, masks)
       true
@@ -94,18 +96,20 @@ test "works with each size of set" {
 
 test "running out of work isn't taken for impossible" {
   var rng = random.new(1), work = 0
-  expect Problem(study_of(32, 7, all_pairs(7))).search(:nothing_more, edit rng, edit work)
-    == :unfinished
+  problem = Problem(study_of(32, 7, all_pairs(7)))
+  var searcher = Searcher(problem, :nothing_more)
+  expect searcher.attempt(edit rng, edit work) == :unfinished
 }
 
 // Makes several attempts in a row, as the planner does.
 fn expect_reference_attempts(study: Study, work: Int, seed: Int) {
   problem = Problem(study)
   var rng = random.new(seed), reference_rng = random.new(seed)
+  var searchers = Goal.all.map(goal => Searcher(problem, goal))
   for _ in 0..2 {
-    for goal in Goal.all {
+    for i, goal in Goal.all {
       var left = work, reference_left = work
-      expect problem.search(goal, edit rng, edit left)
+      expect searchers[i].attempt(edit rng, edit left)
         == reference_search(study, goal, edit reference_rng, edit reference_left)
       expect left == reference_left
       expect rng.next() == reference_rng.next()

@@ -1,0 +1,164 @@
+// Sets of masks for 16 groups of settings, side by side, so that a vector instruction works on all
+// of them. A row has 32 masks of each set, and a set takes one row for each of its `planes`.
+import masks as bit_masks
+
+pub type Row = [u32; 16]
+pub type Sets<planes> = [Row; planes]
+
+// A mask of a study that's small enough for these sets.
+pub type SmallMask = u8 where it < 128
+
+// Adds to each set the masks of the matching one in `other`, XORed with `offset`.
+pub inline fn add_xored<planes>(edit sets: Sets<planes>, other: Sets<planes>, offset: SmallMask) {
+  for plane in 0..planes {
+    moved = xored_row(other, plane, offset)
+    for k in 0..16 { sets[plane][k] |= moved[k] }
+  }
+}
+
+// Returns each set less the masks of the matching one in `other`, XORed with `offset`.
+pub inline fn without_xored<planes>(
+  sets: Sets<planes>,
+  other: Sets<planes>,
+  offset: SmallMask,
+) -> Sets<planes> {
+  var rest = [[u32(0); 16]; planes]
+  for plane in 0..planes {
+    moved = xored_row(other, plane, offset)
+    for k in 0..16 { rest[plane][k] = sets[plane][k] & ~moved[k] }
+  }
+
+  rest
+}
+
+pub inline fn sizes<planes>(sets: Sets<planes>) -> Row {
+  var total = [u32(0); 16]
+  for plane in 0..planes {
+    for k in 0..16 { total[k] += u32(sets[plane][k].count_ones()) }
+  }
+
+  total
+}
+
+// Returns a bit for each lane in which `a` is less than `b`.
+pub inline fn lanes_below(a: Row, b: Row) -> u32 { bit_masks.bitmask_x16(k => a[k] < b[k]) }
+
+// Returns what one plane has of the set that's just `mask`.
+pub inline fn plane_of(mask: SmallMask, plane: Size) -> u32 {
+  require plane < 4
+
+  single_bits[Int(mask) ^ (32 * plane)]
+}
+
+const single_bits: [u32; 128] = list_single_bits()
+
+fn list_single_bits() -> [u32; 128] {
+  var bits = [u32(0); 128]
+  for i in 0..32 { bits[i] = u32(1) << i }
+  bits
+}
+
+// The offset's top two bits choose a plane, its next two move the bytes of a lane, and its low
+// three move the bits of a byte.
+inline fn xored_row<planes>(sets: Sets<planes>, plane: Size, offset: SmallMask) -> Row {
+  row = sets[(plane ^ Int(offset >> 5)) % planes]
+  low = shuffles[offset & 31].low_half
+  high = shuffles[offset & 31].high_half
+  order = shuffles[offset & 31].byte_order
+  var bytes = [u8(0); 64], swapped = [u8(0); 64], moved = [u8(0); 64], result = [u32(0); 16]
+  for k in 0..16 { bytes.store_le32(4 * k, row[k]) }
+  for k in 0..64 { swapped[k] = low[bytes[k] & 15] | high[bytes[k] >> 4] }
+  for k in 0..64 { moved[k] = swapped[order[k] & 63] }
+  for k in 0..16 { result[k] = moved.load_le32(4 * k) }
+  result
+}
+
+// For one offset, these give what each half of a byte becomes, and where each byte comes from.
+type Shuffle { byte_order: [u8; 64], low_half: [u8; 16], high_half: [u8; 16] }
+
+const shuffles: [Shuffle; 32] = list_shuffles()
+
+fn list_shuffles() -> [Shuffle; 32] {
+  var all = [Shuffle { byte_order: [0; 64], low_half: [0; 16], high_half: [0; 16] }; 32]
+  for offset, edit shuffle in all {
+    for k in 0..64 { shuffle.byte_order[k] = u8(k ^ (offset >> 3)) }
+    for half in 0..16 {
+      for bit in 0..4 {
+        shuffle.low_half[half] |= u8(((half >> bit) & 1) << (bit ^ (offset & 7)))
+        shuffle.high_half[half] |= u8(((half >> bit) & 1) << ((bit + 4) ^ (offset & 7)))
+      }
+    }
+  }
+
+  all
+}
+
+// The set from one lane. Which word has a mask is hard to predict, so nothing here branches on it.
+pub type LaneSet<planes> { low: u64, high: u64 }
+
+pub inline fn in_lane<planes>(sets: Sets<planes>, lane: Size) -> LaneSet<planes> {
+  require lane < 16
+
+  var low = u64(sets[0][lane]), high: u64 = 0
+  if planes > 1 { low |= u64(sets[1][lane]) << 32 }
+  if planes > 2 { high = u64(sets[2][lane]) | (u64(sets[3][lane]) << 32) }
+  LaneSet { low, high }
+}
+
+pub inline fn LaneSet.size(self) -> Int {
+  if planes <= 2 { @low.count_ones() } else { @low.count_ones() + @high.count_ones() }
+}
+
+pub inline fn LaneSet.is_empty(self) -> Bool {
+  if planes <= 2 { @low == 0 } else { @low | @high == 0 }
+}
+
+pub inline fn LaneSet.has(self, mask: SmallMask) -> Bool {
+  ((if mask < 64 { @low } else { @high }) >> (mask & 63)) & 1 == 1
+}
+
+pub inline fn LaneSet.remove(edit self, mask: SmallMask) {
+  if planes <= 2 {
+    @low &= ~(u64(1) << (mask & 63))
+  } else {
+    @low &= ~(u64(mask < 64) << (mask & 63))
+    @high &= ~(u64(mask >= 64) << (mask & 63))
+  }
+}
+
+pub inline fn LaneSet.keep_below(edit self, end: Size) {
+  require end <= 64
+
+  if end < 64 { @low &= (u64(1) << end) - 1 }
+  @high = 0
+}
+
+// Returns the least mask, or 0 if there's none.
+pub inline fn LaneSet.least(self) -> SmallMask {
+  low = @low.trailing_zeros()
+  if planes <= 2 { return u8(low & 63) }
+  u8((low + (@high.trailing_zeros() & -(low >> 6))) & 127)
+}
+
+pub inline fn LaneSet.remove_least(edit self) {
+  if planes > 2 { @high &= @high -% u64(@low == 0) }
+  @low &= @low -% 1
+}
+
+// Returns the least mask that's at least `start`, or else the least of all.
+pub inline fn LaneSet.least_from(self, start: u8) -> SmallMask {
+  if planes <= 2 {
+    return (start +% u8(@low.rotate_right(start).trailing_zeros())) & 63
+  }
+
+  // This rotates all 128 bits, to bring `start` to the bottom.
+  swapped = (@low ^ @high) & (u64(0) -% u64((start >> 6) & 1))
+  (first, second) = (@low ^ swapped, @high ^ swapped)
+  shift = start & 63
+  rotated = LaneSet<planes> {
+    low: (first >> shift) | ((second <<% 1) <<% (63 - shift)),
+    high: (second >> shift) | ((first <<% 1) <<% (63 - shift)),
+  }
+
+  (start +% rotated.least()) & 127
+}
