@@ -1,10 +1,11 @@
 // The search for a study of up to 128 trials and 31 groups. It takes the same steps as set_search,
 // several times as fast.
 import random { Rng }
-import ./board { Board, Roster, begin_step, charged_lanes, narrowed, short_lanes }
+import ./board { Board, Lanes, Roster, Step, charged_lanes, narrowed }
 import ./lanes { LaneSet, SmallMask }
 import ./masks { Mask }
 import ./search { Goal, Outcome, Problem }
+import ./sweep { Forecast, Sweeper, Swept, can_sweep }
 
 pub fn fits(problem: Problem) -> Bool { problem.trials <= 128 and problem.groups.size < 32 }
 
@@ -40,7 +41,8 @@ type Planes<planes> {
   trials: Int,
   settings: Size,
   dropped_bits: DroppedBits,
-  work_per_step: Int,
+  sweeper: Sweeper<planes, 1>,
+  forecasts: List<Forecast>,
   rng: Rng = random.new(0),
   work: Int = 0,
   path: List<Choice> = [],  // When it finds an assignment, this has its steps, from the last.
@@ -55,32 +57,28 @@ type Ending = found | exhausted | out_of_work
 
 fn Planes.new<planes>(problem: Problem, goal: Goal) -> Planes<planes> {
   roster = list_groups(problem, goal)
-  is_odd = goal == :odd_masks
-  var open = [[[u32(0); 16]; planes]; 2], partners = [[[u32(0); 16]; planes]; 2]
-  var barred = [u32(0); planes]
+  var open = [[u32(0); 16]; planes], partners = [[[u32(0); 16]; planes]; 2]
   for plane in 0..planes {
     count = ((problem.trials >> dropped_bits(goal)) - 32 * plane).clamp(0, 32)
-    zero = u32(plane == 0 and not is_odd)
-    open[0][plane] = [u32((1 << count) - 1) & ~zero; 16]
-    open[1][plane] = open[0][plane]
-    partners[0][plane] = [zero; 16]
-    partners[1][plane] = [zero; 16]
+    zero = u32(plane == 0 and goal != :odd_masks)
+    open[plane] = [u32((1 << count) - 1) & ~zero; 16]
+    for edit block in partners { block[plane] = [zero; 16] }
   }
 
-  if is_odd { (barred[0], partners[1][0][15]) = (1, 1) }
+  partners[1][0][15] = 1
   all = u32((1 << problem.groups.size) - 1)
   waiting = if all == roster.loners { all } else { all & ~roster.loners }
-  work_per_step = if goal == :clear_settings { problem.partners.size } else { 0 }
 
   // The search isn't begun with fewer masks than settings, so the first step is never a dead end.
   Planes {
-    first: begin_step(roster, open, partners, barred, waiting),
-    first_work: roster.work_for(waiting) + work_per_step,
+    first: Board { open: [open, open], partners, waiting },
+    first_work: roster.work_of_step(waiting),
     roster,
     trials: problem.trials,
     settings: problem.partners.size,
     dropped_bits: dropped_bits(goal),
-    work_per_step,
+    sweeper: sweep.new<planes, 1>(),
+    forecasts: List.filled(problem.partners.size + 1, Forecast()),
   }
 }
 
@@ -90,15 +88,14 @@ fn list_groups(problem: Problem, goal: Goal) -> Roster<2> {
     for setting in group { lane_of[setting] = lane }
   }
 
-  pairs = problem.partners.sum(others => others.size) / 2
   var roster = Roster<2> {
     groups: [0; 32],
     partners: [0; 32],
     unplaced: [0; 32],
     work: [0; 32],
     loners: 0,
-    usual_partners: min(4, (2 * pairs + lane_of.size / 2) / lane_of.size) + Int(goal != :odd_masks),
-    bars_pairs: goal == :clear_settings,
+    work_per_step: if goal == :clear_settings { problem.partners.size } else { 0 },
+    counts_zero: if goal != :odd_masks { u32.max_value() } else { 0 },
   }
 
   for lane, group in problem.groups {
@@ -110,17 +107,20 @@ fn list_groups(problem: Problem, goal: Goal) -> Roster<2> {
     }
 
     if roster.partners[lane] == 0 { roster.loners = u32(1) << lane }
+
+    // No setting can have the XOR of two others, so each placed mask clashes for every group.
+    if goal == :clear_settings { roster.partners[lane] |= 1 << 31 }
   }
 
   roster
 }
 
 simd fn Planes.attempt(edit self, problem: Problem, edit rng: Rng, edit work: Int) -> Outcome {
-  var roster = copy @roster, first = copy @first
+  var roster = copy @roster, first = copy @first, sweeper = sweep.new<planes, 2>()
 
   @work = work - @first_work
   @rng = rng
-  ending = @explore(edit roster, edit first, 1, 1)
+  ending = @explore(edit roster, edit sweeper, edit first, 1, 1)
   (rng, work) = (@rng, @work)
   match ending {
     :exhausted => :impossible
@@ -143,38 +143,52 @@ simd fn Planes.attempt(edit self, problem: Problem, edit rng: Rng, edit work: In
 simd fn Planes.explore<planes, blocks>(
   edit self,
   edit roster: Roster<blocks>,
+  edit sweeper: Sweeper<planes, blocks>,
   edit board: Board<planes, blocks>,
   depth: Size,
   span: Span,
 ) -> Ending {
   if blocks == 2 {
-    if (board.waiting | roster.loners | (u32(1) << board.lane)).count_ones() < 16 {
+    if (board.waiting | roster.loners).count_ones() < 16 {
       var (narrow_roster, narrow_board) = narrowed(roster, board)
-      return @explore(edit narrow_roster, edit narrow_board, depth, span)
+      var narrow_sweeper = replace(edit @sweeper, sweep.new<planes, 1>())
+      ending = @explore(edit narrow_roster, edit narrow_sweeper, edit narrow_board, depth, span)
+      @sweeper = narrow_sweeper
+      return ending
     }
   }
 
-  lane = board.lane % u32(16 * blocks)
+  step = board.next_step(roster)
+  clashes = board.clashes(step, roster)
+  may_sweep = blocks == 1 and span == @trials and can_sweep(step, roster)
+  lane = step.lane % u32(16 * blocks)
   unplaced = roster.unplaced[lane]
   if unplaced > 1 { roster.unplaced[lane] = unplaced - 1 }
 
   // Every mask outside the span is as good as any other, so only the least of them is tried. It
   // goes first, as it can't be confused with anything so far.
-  var untried = board.choices(), widens = false
+  var untried = board.choices(step), widens = false
   if span < @trials {
     widens = untried.has(u8(span >> @dropped_bits))
     untried.keep_below(span >> @dropped_bits)
   }
 
-  var ending = Ending.exhausted
+  var ending = Ending.exhausted, next = copy board
   loop {
+    if may_sweep and @forecasts[depth].favors_sweep(untried.size(), @first_work, @work) {
+      swept = sweeper.sweep(roster, board, step, untried, @work)
+      @forecasts[depth].note_sweep(swept, untried.size())
+      if swept.end == :all_failed { @skip(swept, edit untried) }
+    }
+
     mask = if widens { u8(span >> @dropped_bits) } else { @draw(edit untried, span) else break }
     next_span = if widens { 2 * span } else { span }
     widens = false
-    ending = if depth == @settings {
-      :found
-    } else {
-      @try_mask(edit roster, board, mask, depth, next_span)
+    work_before = @work
+    if depth == @settings {
+      ending = :found
+    } else if @survives(board.place(step, clashes, mask, roster, edit next), step, roster) {
+      ending = @explore(edit roster, edit sweeper, edit next, depth + 1, next_span)
     }
 
     if ending == :found {
@@ -183,6 +197,7 @@ simd fn Planes.explore<planes, blocks>(
 
     if ending == :exhausted and @work <= 0 { ending = :out_of_work }
     if ending != :exhausted { break }
+    @forecasts[depth].note_failed_mask(work_before - @work)
     if unplaced > 1 {
       board.open[lane / 16][Int(mask >> 5)][lane % 16] &= ~(u32(1) << (mask & 31))
     }
@@ -192,24 +207,23 @@ simd fn Planes.explore<planes, blocks>(
   ending
 }
 
-inline fn Planes.try_mask<planes, blocks>(
+// Pays for the step after this one, and returns false if that's a dead end.
+inline fn Planes.survives<planes, blocks>(
   edit self,
-  edit roster: Roster<blocks>,
-  board: Board<planes, blocks>,
-  mask: SmallMask,
-  depth: Size,
-  span: Span,
-) -> Ending {
-  open = board.open_after(mask)
-  short = short_lanes(roster, open) & board.waiting
-  @work -= roster.work_for(charged_lanes(board.waiting, short)) + @work_per_step
-  if short != 0 {
-    _ = @rng.next()  // The next step draws once, to find that it has no mask.
-    return :exhausted
-  }
+  short: Lanes,
+  step: Step,
+  roster: Roster<blocks>,
+) -> Bool {
+  @work -= roster.work_of_step(charged_lanes(step.later, short))
+  if short != 0 { _ = @rng.next() }  // It draws once, to find that it has no mask.
+  short == 0
+}
 
-  var next = board.after(mask, open, roster)
-  @explore(edit roster, edit next, depth + 1, span)
+// Each mask that was tried took a draw, and so did finding that the next step had no more.
+inline fn Planes.skip(edit self, swept: Swept, edit untried: LaneSet<planes>) {
+  @work -= swept.work
+  for _ in 0..2 * swept.tries { _ = @rng.next() }
+  untried.keep_below(0)
 }
 
 // Removes and returns the first mask from a random start.

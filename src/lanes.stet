@@ -8,33 +8,48 @@ pub type Sets<planes> = [Row; planes]
 // A mask of a study that's small enough for these sets.
 pub type SmallMask = u8 where it < 128
 
+// XORs every mask in the row with the low five bits of `offset`. Three of those move the bits of a
+// byte, and two move the bytes of a lane. The others choose the plane, as `xored_plane` says.
+pub inline fn xored(row: Row, offset: SmallMask) -> Row {
+  low = shuffles[offset & 31].low_half
+  high = shuffles[offset & 31].high_half
+  order = shuffles[offset & 31].byte_order
+  var bytes = [u8(0); 64], swapped = [u8(0); 64], moved = [u8(0); 64], result = [u32(0); 16]
+  for k in 0..16 { bytes.store_le32(4 * k, row[k]) }
+  for k in 0..64 { swapped[k] = low[bytes[k] & 15] | high[bytes[k] >> 4] }
+  for k in 0..64 { moved[k] = swapped[order[k]] }
+  for k in 0..16 { result[k] = moved.load_le32(4 * k) }
+  result
+}
+
+pub inline fn xored_plane<planes>(plane: Size, offset: SmallMask) -> Size {
+  (plane ^ Int(offset >> 5)) % planes
+}
+
 // Adds to each set the masks of the matching one in `other`, XORed with `offset`.
 pub inline fn add_xored<planes>(edit sets: Sets<planes>, other: Sets<planes>, offset: SmallMask) {
   for plane in 0..planes {
-    moved = xored_row(other, plane, offset)
+    moved = xored(other[xored_plane<planes>(plane, offset)], offset)
     for k in 0..16 { sets[plane][k] |= moved[k] }
   }
 }
 
-// Returns each set less the masks of the matching one in `other`, XORed with `offset`.
-pub inline fn without_xored<planes>(
-  sets: Sets<planes>,
-  other: Sets<planes>,
-  offset: SmallMask,
-) -> Sets<planes> {
-  var rest = [[u32(0); 16]; planes]
-  for plane in 0..planes {
-    moved = xored_row(other, plane, offset)
-    for k in 0..16 { rest[plane][k] = sets[plane][k] & ~moved[k] }
-  }
-
+pub inline fn without(row: Row, other: Row) -> Row {
+  var rest = [u32(0); 16]
+  for k in 0..16 { rest[k] = row[k] & ~other[k] }
   rest
 }
 
 pub inline fn sizes<planes>(sets: Sets<planes>) -> Row {
   var total = [u32(0); 16]
-  for plane in 0..planes {
-    for k in 0..16 { total[k] += u32(sets[plane][k].count_ones()) }
+  for k in 0..16 {
+    var size = u32(sets[0][k].count_ones())
+    if planes > 1 { size += u32(sets[1][k].count_ones()) }
+    if planes > 2 {
+      size += u32(sets[2][k].count_ones()) + u32(sets[3][k].count_ones())
+    }
+
+    total[k] = size
   }
 
   total
@@ -58,23 +73,15 @@ fn list_single_bits() -> [u32; 128] {
   bits
 }
 
-// The offset's top two bits choose a plane, its next two move the bytes of a lane, and its low
-// three move the bits of a byte.
-inline fn xored_row<planes>(sets: Sets<planes>, plane: Size, offset: SmallMask) -> Row {
-  row = sets[(plane ^ Int(offset >> 5)) % planes]
-  low = shuffles[offset & 31].low_half
-  high = shuffles[offset & 31].high_half
-  order = shuffles[offset & 31].byte_order
-  var bytes = [u8(0); 64], swapped = [u8(0); 64], moved = [u8(0); 64], result = [u32(0); 16]
-  for k in 0..16 { bytes.store_le32(4 * k, row[k]) }
-  for k in 0..64 { swapped[k] = low[bytes[k] & 15] | high[bytes[k] >> 4] }
-  for k in 0..64 { moved[k] = swapped[order[k] & 63] }
-  for k in 0..16 { result[k] = moved.load_le32(4 * k) }
-  result
-}
+type Place = u8 where it < 64
 
 // For one offset, these give what each half of a byte becomes, and where each byte comes from.
-type Shuffle { byte_order: [u8; 64], low_half: [u8; 16], high_half: [u8; 16] }
+type Shuffle {
+  byte_order: [Place; 64],
+  low_half: [u8; 16],
+  high_half: [u8; 16],
+  padding: [u8; 32] = [0; 32],  // It makes the size a power of two, which is quicker to index.
+}
 
 const shuffles: [Shuffle; 32] = list_shuffles()
 
@@ -125,6 +132,8 @@ pub inline fn LaneSet.remove(edit self, mask: SmallMask) {
     @high &= ~(u64(mask >= 64) << (mask & 63))
   }
 }
+
+pub inline fn LaneSet.remove_zero_if(edit self, is_wanted: Bool) { @low &= ~u64(is_wanted) }
 
 pub inline fn LaneSet.keep_below(edit self, end: Size) {
   require end <= 64

@@ -14,7 +14,6 @@ fn expect_xored<planes>(bytes: [u8], byte: u8, lane: Size) {
   add_xored(edit sets, sets_of<planes>(before + [masks]), offset)
   expect sets == sets_of<planes>(before + [masks.map(mask => mask ^ offset)])
   expect sizes(sets)[lane] == u32(Set.of(masks).size)
-  expect without_xored(sets, sets_of<planes>(before + [masks]), offset) == sets_of<planes>([])
 }
 
 test "XORs the masks of a lane, within planes and across them" (masks: List<u8>, offset: u8) {

@@ -102,11 +102,11 @@ test "running out of work isn't taken for impossible" {
 }
 
 // Makes several attempts in a row, as the planner does.
-fn expect_reference_attempts(study: Study, work: Int, seed: Int) {
+fn expect_reference_attempts(study: Study, work: Int, seed: Int, rounds: Int = 2) {
   problem = Problem(study)
   var rng = random.new(seed), reference_rng = random.new(seed)
   var searchers = Goal.all.map(goal => Searcher(problem, goal))
-  for _ in 0..2 {
+  for _ in 0..rounds {
     for i, goal in Goal.all {
       var left = work, reference_left = work
       expect searchers[i].attempt(edit rng, edit left)
@@ -131,4 +131,13 @@ test "matches the reference on large studies" {
     1_000_000,
     1,
   )
+}
+
+// The search has to have failed for a while before it begins to sweep.
+test "matches the reference over many long attempts" {
+  set_time_limit(120s)
+  var rng = random.new(each(0..6))
+  (trials, settings, pairs) = each((32, 14, 14), (64, 22, 34), (128, 30, 80))
+  study = study_of(trials, settings, rng.sample(all_pairs(settings), pairs))
+  expect_reference_attempts(study, 30_000, 1, rounds: 8)
 }
