@@ -1,7 +1,7 @@
 // The search for a study of up to 128 trials and 31 groups. It takes the same steps as set_search,
 // several times as fast.
-import random { Rng }
 import ./board { Board, Lanes, Roster, Step, charged_lanes, narrowed }
+import ./draws { Draws }
 import ./lanes { LaneSet, SmallMask }
 import ./masks { Mask }
 import ./search { Goal, Outcome, Problem }
@@ -21,11 +21,16 @@ pub fn LaneSearch.new(problem: Problem, goal: Goal) -> LaneSearch {
   }
 }
 
-pub fn LaneSearch.attempt(edit self, problem: Problem, edit rng: Rng, edit work: Int) -> Outcome {
+pub fn LaneSearch.attempt(
+  edit self,
+  problem: Problem,
+  edit draws: Draws,
+  edit work: Int,
+) -> Outcome {
   match edit self {
-    :one(planes) => planes.attempt(problem, edit rng, edit work)
-    :two(planes) => planes.attempt(problem, edit rng, edit work)
-    :four(planes) => planes.attempt(problem, edit rng, edit work)
+    :one(planes) => planes.attempt(problem, edit draws, edit work)
+    :two(planes) => planes.attempt(problem, edit draws, edit work)
+    :four(planes) => planes.attempt(problem, edit draws, edit work)
   }
 }
 
@@ -43,14 +48,14 @@ type Planes<planes> {
   dropped_bits: DroppedBits,
   sweeper: Sweeper<planes, 1>,
   forecasts: List<Forecast>,
-  rng: Rng = random.new(0),
+  draws: Draws = Draws(),
   work: Int = 0,
   path: List<Choice> = [],  // When it finds an assignment, this has its steps, from the last.
 }
 
 data Choice { group: u32, unplaced: u32, mask: Mask }
 
-type Span = Int where 1 <= it <= 128
+type Span = Int where 1 <= it <= 128 and it.is_power_of_two()
 type DroppedBits = u8 where it <= 1
 
 type Ending = found | exhausted | out_of_work
@@ -115,13 +120,13 @@ fn list_groups(problem: Problem, goal: Goal) -> Roster<2> {
   roster
 }
 
-simd fn Planes.attempt(edit self, problem: Problem, edit rng: Rng, edit work: Int) -> Outcome {
+simd fn Planes.attempt(edit self, problem: Problem, edit draws: Draws, edit work: Int) -> Outcome {
   var roster = copy @roster, first = copy @first, sweeper = sweep.new<planes, 2>()
 
   @work = work - @first_work
-  @rng = rng
+  @draws = draws
   ending = @explore(edit roster, edit sweeper, edit first, 1, 1)
-  (rng, work) = (@rng, @work)
+  (draws, work) = (@draws, @work)
   match ending {
     :exhausted => :impossible
     :out_of_work => :unfinished
@@ -215,20 +220,20 @@ inline fn Planes.survives<planes, blocks>(
   roster: Roster<blocks>,
 ) -> Bool {
   @work -= roster.work_of_step(charged_lanes(step.later, short))
-  if short != 0 { _ = @rng.next() }  // It draws once, to find that it has no mask.
+  if short != 0 { _ = @draws.below(1) }  // It draws once, to find that it has no mask.
   short == 0
 }
 
 // Each mask that was tried took a draw, and so did finding that the next step had no more.
 inline fn Planes.skip(edit self, swept: Swept, edit untried: LaneSet<planes>) {
   @work -= swept.work
-  for _ in 0..2 * swept.tries { _ = @rng.next() }
+  @draws.skip(2 * swept.tries)
   untried.keep_below(0)
 }
 
 // Removes and returns the first mask from a random start.
 inline fn Planes.draw(edit self, edit untried: LaneSet<planes>, span: Span) -> SmallMask? {
-  start = u8(@rng.next().mul_high(u64(span)))  // For a power of two, that's what `below` gives.
+  start = u8(@draws.below(span))
   if untried.is_empty() { return none }
 
   // With odd masks, one of each two numbers is a mask, and a start just after it has to skip it.

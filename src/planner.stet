@@ -1,7 +1,7 @@
 // Chooses a study's masks. The choice depends only on the study, so every command gets the same
 // one.
-import random
 import ./design { Design }
+import ./draws { Draws }
 import ./masks { Mask }
 import ./polish { Confusion, polish }
 import ./search { Goal, Problem, Searcher }
@@ -35,7 +35,7 @@ fn separate_important_effects(study: Study, effort: Effort) -> List<Mask> {
 // An unlucky early choice can cost a search far more than starting again would. So most attempts
 // are short, and a few are long enough to show that there's no answer.
 fn find_masks(problem: Problem, total_work: Int) -> List<Mask> {
-  var rng = random.new(1), work_left = total_work, attempt = 0
+  var draws = Draws(), work_left = total_work, attempt = 0
   var searcher = Searcher(problem, :nothing_more)
   while work_left > 0 {
     attempt += 1
@@ -44,7 +44,7 @@ fn find_masks(problem: Problem, total_work: Int) -> List<Mask> {
     length = shortest_attempt << (attempt.trailing_zeros() / 2 * 2)
     var work = min(length, work_left)
     work_left -= work
-    match searcher.attempt(edit rng, edit work) {
+    match searcher.attempt(edit draws, edit work) {
       :found(masks) => return masks
       :impossible => fail NoPlan.impossible
       :unfinished => work_left += work  // It may have gone past 0.
@@ -58,7 +58,7 @@ fn find_masks(problem: Problem, total_work: Int) -> List<Mask> {
 fn separate_every_pair(study: Study) -> List<Mask>? {
   count = study.settings.size
   if count * (count + 1) / 2 >= study.trials { return none }
-  var pairs = List<Pair>(), rng = random.new(1)
+  var pairs = List<Pair>(), draws = Draws()
   for second in 0..count {
     for first in 0..second { pairs.push(Pair { first, second }) }
   }
@@ -68,7 +68,7 @@ fn separate_every_pair(study: Study) -> List<Mask>? {
   // Odd masks go first, as they also keep each pair apart from every three settings.
   for goal in [Goal.odd_masks, Goal.nothing_more] {
     var searcher = Searcher(widened, goal), work = improving_attempt
-    if searcher.attempt(edit rng, edit work) is :found(masks) { return masks }
+    if searcher.attempt(edit draws, edit work) is :found(masks) { return masks }
   }
 
   none
@@ -76,7 +76,7 @@ fn separate_every_pair(study: Study) -> List<Mask>? {
 
 // Returns the least confused of many polished assignments, or `first` if none is better.
 fn improve(study: Study, problem: Problem, first: [Mask]) -> List<Mask> {
-  var rng = random.new(1), work_left = improving_work, no_work = 0
+  var draws = Draws(), work_left = improving_work, no_work = 0
   var best = polish(study, first, edit no_work)
   var searchers = Goal.all.map(goal => Searcher(problem, goal)), is_possible = [true; 3]
   for _ in 0..improving_rounds {
@@ -84,7 +84,7 @@ fn improve(study: Study, problem: Problem, first: [Mask]) -> List<Mask> {
       if not is_possible[i] { continue }
       if work_left <= 0 or best.confusion == Confusion {} { return best.masks }
       var work = improving_attempt
-      outcome = searcher.attempt(edit rng, edit work)
+      outcome = searcher.attempt(edit draws, edit work)
       work_left -= improving_attempt - work
       match outcome {
         :found(masks) => {

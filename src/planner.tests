@@ -1,3 +1,4 @@
+import random
 import ./samples { all_pairs, has_no_collision, separate_pairs, study_of }
 
 test "plans twelve settings in 32 trials, with up to 15 pairs" {

@@ -1,6 +1,6 @@
 // A backtracking search for masks that keep the important effects apart. It places the setting with
 // the fewest masks left, and skips assignments that only relabel one that has already failed.
-import random { Rng }
+import ./draws { Draws }
 import ./lane_search { LaneSearch }
 import ./masks { Mask, TrialCount }
 import ./set_search
@@ -59,11 +59,11 @@ pub fn Searcher.new(problem: Problem, goal: Goal) -> Searcher {
 
 // Searches until it knows the answer, or meets a dead end with no work left. `work` counts down, by
 // `work_to_filter` for each group that's looked at.
-pub fn Searcher.attempt(edit self, edit rng: Rng, edit work: Int) -> Outcome {
+pub fn Searcher.attempt(edit self, edit draws: Draws, edit work: Int) -> Outcome {
   match edit @method {
     :ruled_out => :impossible
-    :sets => set_search.search(@problem, @goal, edit rng, edit work)
-    :lanes(search) => search.attempt(@problem, edit rng, edit work)
+    :sets => set_search.search(@problem, @goal, edit draws, edit work)
+    :lanes(search) => search.attempt(@problem, edit draws, edit work)
   }
 }
 

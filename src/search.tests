@@ -1,3 +1,4 @@
+import random
 import ./reference_search { reference_search }
 import ./samples { all_pairs, has_no_collision, random_study, study_of }
 
@@ -41,10 +42,10 @@ fn meets(goal: Goal, masks: [Mask]) -> Bool {
 }
 
 fn is_possible(study: Study, goal: Goal = :nothing_more) -> Bool {
-  var rng = random.new(1), work = Int.max_value()
+  var draws = Draws(), work = Int.max_value()
   problem = Problem(study)
   var searcher = Searcher(problem, goal)
-  match searcher.attempt(edit rng, edit work) {
+  match searcher.attempt(edit draws, edit work) {
     :found(masks) => {
       expect has_no_collision(study, masks) and meets(goal, masks)
       true
@@ -95,24 +96,24 @@ test "works with each size of set" {
 }
 
 test "running out of work isn't taken for impossible" {
-  var rng = random.new(1), work = 0
+  var draws = Draws(), work = 0
   problem = Problem(study_of(32, 7, all_pairs(7)))
   var searcher = Searcher(problem, :nothing_more)
-  expect searcher.attempt(edit rng, edit work) == :unfinished
+  expect searcher.attempt(edit draws, edit work) == :unfinished
 }
 
 // Makes several attempts in a row, as the planner does.
-fn expect_reference_attempts(study: Study, work: Int, seed: Int, rounds: Int = 2) {
+fn expect_reference_attempts(study: Study, work: Int, rounds: Int = 2) {
   problem = Problem(study)
-  var rng = random.new(seed), reference_rng = random.new(seed)
+  var draws = Draws(), reference_rng = random.new(1)
   var searchers = Goal.all.map(goal => Searcher(problem, goal))
   for _ in 0..rounds {
     for i, goal in Goal.all {
       var left = work, reference_left = work
-      expect searchers[i].attempt(edit rng, edit left)
+      expect searchers[i].attempt(edit draws, edit left)
         == reference_search(study, goal, edit reference_rng, edit reference_left)
       expect left == reference_left
-      expect rng.next() == reference_rng.next()
+      expect draws.below(1 << 62) == reference_rng.below(1 << 62)
     }
   }
 }
@@ -120,7 +121,7 @@ fn expect_reference_attempts(study: Study, work: Int, seed: Int, rounds: Int = 2
 test "matches the reference in its answer, its work and its draws" (seed: u32) {
   var rng = random.new(seed)
   study = random_study(each(2, 4, 8, 16, 32, 64, 128, 256, 512), edit rng)
-  expect_reference_attempts(study, rng.below(1 << rng.between(8, 16)), seed)
+  expect_reference_attempts(study, rng.below(1 << rng.between(8, 16)))
 }
 
 test "matches the reference on large studies" {
@@ -129,7 +130,6 @@ test "matches the reference on large studies" {
   expect_reference_attempts(
     study_of(trials, settings, rng.sample(all_pairs(settings), pairs)),
     1_000_000,
-    1,
   )
 }
 
@@ -139,5 +139,5 @@ test "matches the reference over many long attempts" {
   var rng = random.new(each(0..6))
   (trials, settings, pairs) = each((32, 14, 14), (64, 22, 34), (128, 30, 80))
   study = study_of(trials, settings, rng.sample(all_pairs(settings), pairs))
-  expect_reference_attempts(study, 30_000, 1, rounds: 8)
+  expect_reference_attempts(study, 30_000, rounds: 8)
 }

@@ -1,19 +1,19 @@
 // The search for a study of any size. It keeps one state, and takes each step back as it retreats.
-import random { Rng }
+import ./draws { Draws }
 import ./mask_set { MaskSet }
 import ./masks { Mask }
 import ./search { Goal, Outcome, Problem }
 
-pub fn search(problem: Problem, goal: Goal, edit rng: Rng, edit work: Int) -> Outcome {
+pub fn search(problem: Problem, goal: Goal, edit draws: Draws, edit work: Int) -> Outcome {
   match problem.trials {
-    2..=64 => search_in<1>(problem, goal, edit rng, edit work)
-    65..=128 => search_in<2>(problem, goal, edit rng, edit work)
-    129..=256 => search_in<4>(problem, goal, edit rng, edit work)
-    257..=512 => search_in<8>(problem, goal, edit rng, edit work)
-    513..=1024 => search_in<16>(problem, goal, edit rng, edit work)
-    1025..=4096 => search_in<64>(problem, goal, edit rng, edit work)
-    4097..=8192 => search_in<128>(problem, goal, edit rng, edit work)
-    else => search_in<1024>(problem, goal, edit rng, edit work)
+    2..=64 => search_in<1>(problem, goal, edit draws, edit work)
+    65..=128 => search_in<2>(problem, goal, edit draws, edit work)
+    129..=256 => search_in<4>(problem, goal, edit draws, edit work)
+    257..=512 => search_in<8>(problem, goal, edit draws, edit work)
+    513..=1024 => search_in<16>(problem, goal, edit draws, edit work)
+    1025..=4096 => search_in<64>(problem, goal, edit draws, edit work)
+    4097..=8192 => search_in<128>(problem, goal, edit draws, edit work)
+    else => search_in<1024>(problem, goal, edit draws, edit work)
   }
 }
 
@@ -47,11 +47,16 @@ type Search<words> {
   unfit_in_order: List<Mask> = [],  // The steps took these out of `fit_goal`.
 }
 
-simd fn search_in<words>(problem: Problem, goal: Goal, edit rng: Rng, edit work: Int) -> Outcome {
+simd fn search_in<words>(
+  problem: Problem,
+  goal: Goal,
+  edit draws: Draws,
+  edit work: Int,
+) -> Outcome {
   var state = start<words>(problem, goal)
   while state.steps.size < state.masks.size {
     state.begin_step(edit work)
-    while not state.place_next_mask(edit rng) {
+    while not state.place_next_mask(edit draws) {
       state.abandon_step()
       if state.steps.is_empty() { return :impossible }
       if work <= 0 { return :unfinished }
@@ -147,9 +152,9 @@ inline fn Search.open_masks(self, group: Size, setting: Size) -> MaskSet<words> 
 }
 
 // Returns false if the latest step has no masks left to try.
-inline fn Search.place_next_mask(edit self, edit rng: Rng) -> Bool {
+inline fn Search.place_next_mask(edit self, edit draws: Draws) -> Bool {
   step = @steps[@steps.size - 1]
-  mask = @next_mask(step.span, edit rng) else return false
+  mask = @next_mask(step.span, edit draws) else return false
   @free.remove(mask)
   for partner in @problem.partners[step.setting] {
     if @masks[partner] != 0 { @free.remove(mask ^ @masks[partner]) }
@@ -171,9 +176,9 @@ inline fn Search.place_next_mask(edit self, edit rng: Rng) -> Bool {
 
 // Every mask outside the span is as good as any other, so only the least of them is tried. It goes
 // first, as it can't be confused with anything so far.
-inline fn Search.next_mask(self, span: Int, edit rng: Rng) -> Mask? {
+inline fn Search.next_mask(self, span: Int, edit draws: Draws) -> Mask? {
   if span < @problem.trials and @untried.has(u16(span)) { return u16(span) }
-  if @untried.first_from(u16(rng.below(span))) is some(mask) and mask < span { return mask }
+  if @untried.first_from(u16(draws.below(span))) is some(mask) and mask < span { return mask }
   if @untried.first_from(0) is some(mask) and mask < span { mask } else { none }
 }
 
