@@ -29,7 +29,7 @@ pub fn plan(study: Study, effort: Effort = 1) -> Design {
 
 fn separate_important_effects(study: Study, effort: Effort) -> List<Mask> {
   problem = Problem(study)
-  improve(study, problem, find_masks(problem, effort * work_per_effort))
+  improve(problem, find_masks(problem, effort * work_per_effort))
 }
 
 // An unlucky early choice can cost a search far more than starting again would. So most attempts
@@ -75,9 +75,9 @@ fn separate_every_pair(study: Study) -> List<Mask>? {
 }
 
 // Returns the least confused of many polished assignments, or `first` if none is better.
-fn improve(study: Study, problem: Problem, first: [Mask]) -> List<Mask> {
+fn improve(problem: Problem, first: [Mask]) -> List<Mask> {
   var draws = Draws(), work_left = improving_work, no_work = 0
-  var best = polish(study, first, edit no_work)
+  var best = polish(problem, first, edit no_work)
   var searchers = Goal.all.map(goal => Searcher(problem, goal)), is_possible = [true; 3]
   for _ in 0..improving_rounds {
     for i, edit searcher in searchers {
@@ -88,7 +88,7 @@ fn improve(study: Study, problem: Problem, first: [Mask]) -> List<Mask> {
       work_left -= improving_attempt - work
       match outcome {
         :found(masks) => {
-          candidate = polish(study, masks, edit work_left)
+          candidate = polish(problem, masks, edit work_left)
           if candidate.confusion < best.confusion { best = candidate }
         }
         :impossible => is_possible[i] = false

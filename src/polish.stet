@@ -1,7 +1,8 @@
 // Improves a valid assignment, by moving one setting at a time to the mask where it causes the
 // least confusion. A move never makes two important effects collide.
 import ./masks { Mask }
-import ./study { Study }
+import ./search { Problem }
+import ./small_polish
 
 // Counts the ways in which two effects share a mask. Any amount of an earlier kind is worse than a
 // later one.
@@ -16,11 +17,19 @@ Confusion is Ordered
 pub data Candidate { masks: List<Mask>, confusion: Confusion }
 
 // Stops when no move helps, or `work` runs out. That counts down by one for each mask looked up.
-pub fn polish(study: Study, masks: [Mask], edit work: Int) -> Candidate {
-  partners = study.partners()
-  var tally = Tally(study.trials, masks.size)
+pub fn polish(problem: Problem, take masks: List<Mask>, edit work: Int) -> Candidate {
+  work -= problem.trials + masks.size * masks.size
+  match problem.trials {
+    2..=64 => small_polish.polish<1>(problem, masks, edit work)
+    128 => small_polish.polish<2>(problem, masks, edit work)
+    else => polish_large(problem, masks, edit work)
+  }
+}
+
+fn polish_large(problem: Problem, masks: [Mask], edit work: Int) -> Candidate {
+  partners = problem.partners
+  var tally = Tally(problem.trials, masks.size)
   for setting, mask in masks { tally.place(setting, mask, partners[setting]) }
-  work -= study.trials + masks.size * masks.size
 
   var setting = 0, unmoved = 0
   while unmoved < masks.size and work > 0 {

@@ -1,5 +1,9 @@
 import random
-import ./samples { all_pairs, has_no_collision, study_of }
+import ./draws { Draws }
+import ./reference_polish { reference_polish }
+import ./samples { all_pairs, has_no_collision, random_study, study_of }
+import ./search { Searcher }
+import ./study { Study }
 
 // Compares every effect with every other.
 fn plain_confusion(study: Study, masks: [Mask]) -> Confusion {
@@ -16,12 +20,12 @@ fn plain_confusion(study: Study, masks: [Mask]) -> Confusion {
 
 test "moves a setting off the mask of a pair" {
   var work = 1000
-  expect polish(study_of(8, 3), [1, 2, 3], edit work).confusion == Confusion {}
+  expect polish(Problem(study_of(8, 3)), [1, 2, 3], edit work).confusion == Confusion {}
 }
 
 test "with no work, it only counts" {
   var work = 0
-  expect polish(study_of(8, 3), [1, 2, 3], edit work)
+  expect polish(Problem(study_of(8, 3)), [1, 2, 3], edit work)
     == Candidate { masks: [1, 2, 3], confusion: Confusion { of_settings: 3 } }
 }
 
@@ -36,7 +40,7 @@ test "ends with no collision, no more confusion, and no move that would help" (s
   }
 
   study = study_of(16, masks.size, suspected)
-  polished = polish(study, masks, edit work)
+  polished = polish(Problem(study), masks, edit work)
   expect has_no_collision(study, polished.masks)
   expect polished.confusion == plain_confusion(study, polished.masks)
   expect polished.confusion <= plain_confusion(study, masks)
@@ -48,4 +52,26 @@ test "ends with no collision, no more confusion, and no move that would help" (s
         or plain_confusion(study, moved) >= polished.confusion
     }
   }
+}
+
+fn expect_reference_moves(study: Study, most_work: Int) {
+  problem = Problem(study)
+  var searcher = Searcher(problem, :nothing_more), draws = Draws(), search_work = 10_000
+  :found(masks) = searcher.attempt(edit draws, edit search_work) else return
+  var work = most_work, reference_work = most_work
+  expect polish(problem, masks, edit work) == reference_polish(study, masks, edit reference_work)
+  expect work == reference_work
+}
+
+test "matches the reference in its moves and its work" (seed: u32) {
+  var rng = random.new(seed)
+  study = random_study(each(2, 4, 16, 32, 64, 128, 256), edit rng)
+  expect_reference_moves(study, each(rng.below(3000), Int.max_value()))
+}
+
+test "matches the reference with many settings" {
+  var rng = random.new(1)
+  (trials, settings) = each((64, 55), (128, 100), (128, 127), (512, 150), (1024, 600))
+  pairs = rng.sample(all_pairs(settings), (trials - settings) / 8)
+  expect_reference_moves(study_of(trials, settings, pairs), 3_000_000)
 }
