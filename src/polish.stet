@@ -3,6 +3,7 @@
 import ./masks { Mask }
 import ./search { Problem }
 import ./small_polish
+import ./walsh
 
 // Counts the ways in which two effects share a mask. Any amount of an earlier kind is worse than a
 // later one.
@@ -87,16 +88,17 @@ fn Tally.lift(edit self, setting: Size, partners: [Size]) -> Mask {
 
 // Returns the best mask for the setting that's lifted. A tie goes to `current`, so the moves end.
 fn Tally.best_mask(self, current: Mask, partners: [Size], edit work: Int) -> Mask {
-  var best = current, least = @added_confusion(current, partners)
+  var best = current, least = @added_confusion(current, partners, @sharing_for(current))
   work -= 3 * @masks.size
   if least == Confusion {} { return current }
 
   work -= @owners.size
+  sharing = if @has_many_candidates(current) { @sharing_for_every_mask() } else { none }
   for number in 1..@owners.size {
     mask = u16(number)
     if @owners[mask] != :nobody or 3 * Int(@pair_counts[mask]) > least.of_settings { continue }
     if partners.any(partner => @owners[mask ^ @masks[partner]] != :nobody) { continue }
-    added = @added_confusion(mask, partners)
+    added = @added_confusion(mask, partners, sharing?.at(mask) else @sharing_for(mask))
     work -= @masks.size
     if added < least { (best, least) = (mask, added) }
   }
@@ -105,20 +107,68 @@ fn Tally.best_mask(self, current: Mask, partners: [Size], edit work: Int) -> Mas
 }
 
 // Returns how much the confusion would grow, if the setting that's lifted had this mask.
-fn Tally.added_confusion(self, mask: Mask, partners: [Size]) -> Confusion {
-  // If A shares with B × C, then B shares with A × C, and C with A × B.
-  var added = Confusion { of_settings: 3 * Int(@pair_counts[mask]) }
+fn Tally.added_confusion(self, mask: Mask, partners: [Size], sharing: Sharing) -> Confusion {
+  Confusion {
+    // If A shares with B × C, then B shares with A × C, and C with A × B.
+    of_settings: 3 * Int(@pair_counts[mask]),
+    of_suspected_pairs: sharing.with_suspected
+      + partners.sum(partner => Int(@pair_counts[mask ^ @masks[partner]])),
+    of_all_pairs: sharing.with_any,
+  }
+}
+
+// Counts the ways in which the pairs of the setting that's lifted would share with other pairs.
+data Sharing { with_suspected: Int = 0, with_any: Int = 0 }
+
+fn Tally.sharing_for(self, mask: Mask) -> Sharing {
+  var sharing = Sharing {}
   for other in @masks {
     if other == 0 { continue }
-    added.of_suspected_pairs += Int(@owners[mask ^ other] == :suspected_pair)
-    added.of_all_pairs += @pair_counts[mask ^ other]
+    sharing.with_suspected += Int(@owners[mask ^ other] == :suspected_pair)
+    sharing.with_any += @pair_counts[mask ^ other]
   }
 
-  for partner in partners {
-    added.of_suspected_pairs += @pair_counts[mask ^ @masks[partner]]
+  sharing
+}
+
+// Each has a count for every mask, times the number of trials.
+data SharingTables { with_suspected: List<Int>, with_any: List<Int> }
+
+fn SharingTables.at(self, mask: Mask) -> Sharing {
+  bits = @with_any.size.trailing_zeros()
+  Sharing { with_suspected: @with_suspected[mask] >> bits, with_any: @with_any[mask] >> bits }
+}
+
+// Returns true if it's likely to be quicker to work out every mask's sharing than each one's.
+fn Tally.has_many_candidates(self, current: Mask) -> Bool {
+  most = @pair_counts[current]
+  var candidates = 0
+  for mask, pairs in @pair_counts {
+    candidates += Int((pairs <= most) & (@owners[mask] == :nobody))
   }
 
-  added
+  candidates * @masks.size > 32 * @owners.size
+}
+
+// Summing a table at a mask's XOR with each setting is a convolution, which the Walsh-Hadamard
+// transform turns into a product.
+fn Tally.sharing_for_every_mask(self) -> SharingTables {
+  var settings = @owners.map(owner => Int(owner == :setting))
+  var with_suspected = @owners.map(owner => Int(owner == :suspected_pair))
+  walsh.transform(edit settings)
+  walsh.transform(edit with_suspected)
+
+  // The pairs are the settings convolved with themselves, apart from each with itself, and halved.
+  placed = settings[0]
+  var with_any = settings
+  for i, edit contrast in with_any {
+    with_suspected[i] *= contrast
+    contrast *= (contrast * contrast - placed) / 2
+  }
+
+  walsh.transform(edit with_suspected)
+  walsh.transform(edit with_any)
+  SharingTables { with_suspected, with_any }
 }
 
 fn Tally.confusion(self) -> Confusion {
