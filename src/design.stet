@@ -19,9 +19,13 @@ pub type Design {
   pub readonly study: Study,
   pub readonly masks: List<Mask>,
   important: Map<Mask, Effect>,
+  positions: List<u16>,  // For each mask, this has the position of its setting, or else 0.
 }
   claim @masks.size == @study.settings.size
   claim every mask in @masks { 0 < mask < @study.trials }
+  claim @positions.size == @study.trials
+  claim every i, mask in @masks { @positions[mask] == i }
+  claim every mask, i in @positions { i == 0 or (i < @masks.size and @masks[i] == mask) }
   // Each important effect is the one owner of its mask.
   claim every i, mask in @masks { @important.get(mask) is some(:setting(owner)) and owner == i }
   claim every pair in @study.pairs {
@@ -45,7 +49,9 @@ pub fn Design.new(take study: Study, take masks: List<Mask>) -> Design {
     reserve(edit important, masks[pair.first] ^ masks[pair.second], :pair(pair))
   }
 
-  Design { study, masks, important }
+  var positions = List.filled(study.trials, u16(0))
+  for i, mask in masks { positions[mask] = u16(i) }
+  Design { study, masks, important, positions }
 }
 
 fn reserve(edit important: Map<Mask, Effect>, mask: Mask, effect: Effect) {
@@ -81,7 +87,7 @@ pub fn Design.pairs_with(self, mask: Mask) -> List<Pair> {
       if (own ^ other) == mask { (own ^ mask) == other }
     }
 
-    if @important.get(own ^ mask) is some(:setting(second)) and first < second {
+    if @positions.get(own ^ mask) is some(second) and first < second {
       pairs.push(Pair { first, second })
     }
   }

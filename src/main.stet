@@ -5,7 +5,7 @@ import system
 import ./design { Design }
 import ./filled_sheet { Experiment }
 import ./planner { Effort }
-import ./ranking
+import ./ranking { Ranking }
 import ./report
 import ./sheet
 import ./study { Study }
@@ -82,17 +82,29 @@ fn new_seed() -> Int {
   seed
 }
 
-fn run(command: Command) -> Text {
+// What to print. Nothing is printed until all of the input has been checked.
+type Answer = plan(Design) | sheet(Design, seed: Int) | ranking(Design, Ranking)
+
+fn run(command: Command) -> Answer {
   match command {
-    :plan(study, options) => report.plan_report(plan(read_study(study), options.effort))
+    :plan(study, options) => :plan(plan(read_study(study), options.effort))
     :sheet(study, options) => {
       design = plan(read_study(study), options.effort)
-      sheet.blank_sheet(design, options.seed else new_seed())
+      :sheet(design, options.seed else new_seed())
     }
     :rank(study, filled) => {
       experiment = read_experiment(read_study(study), filled)
-      report.ranking_report(experiment.design, ranking.rank(experiment))
+      ranked = ranking.rank(experiment)
+      :ranking(experiment.design, ranked)
     }
+  }
+}
+
+fn print(answer: Answer, write: fn([u8]) fails io.Error) {
+  match answer {
+    :plan(design) => report.write_plan(design, write)
+    :sheet(design, seed) => write(sheet.blank_sheet(design, seed))
+    :ranking(design, ranked) => report.write_ranking(design, ranked, write)
   }
 }
 
@@ -102,8 +114,8 @@ fn stop(exit: Exit, message: Str) -> u8 {
 
 fn main() -> u8 {
   command = cli.read<Command>("fewtrials") catch e { return cli.report(e) }
-  output = run(command) catch e { return stop(e.exit, e.message) }
-  io.with_stdout(add => add(output)) catch e {
+  answer = run(command) catch e { return stop(e.exit, e.message) }
+  io.with_stdout(write => print(answer, write)) catch e {
     return stop(:output_lost, "the output is incomplete: {e.text()}")
   }
 

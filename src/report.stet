@@ -1,24 +1,28 @@
-// The tables that people read.
-import unicode
+// The tables that people read. A large study's have a line for each of its pairs, so they're
+// written as they're made. Only the last column has names, so the others' widths are known
+// beforehand.
 import ./design { Design, Effect }
 import ./masks { Mask }
+import ./output { Output, Snippet }
 import ./ranking { Ranking, magnitude }
 
+const gap = 2  // This many spaces come between columns.
+
 // Lists each mask that's in use, with all of its effects and the XOR that gives each pair.
-pub fn plan_report(design: Design) -> Text {
+pub fn write_plan<E>(design: Design, write: fn([u8]) fails E) {
   study = design.study
   suspected = study.pairs.map(pair => design.masks[pair.first] ^ design.masks[pair.second])
   others = List
     .filled_by(study.trials - 1, i => u16(i + 1))
     .filter(mask => design.important_effect(mask) is none)
-  var rows = List<List<Text>>()
-  add_section(edit rows, design, "Settings", design.masks)
-  add_section(edit rows, design, "Suspected pairs", suspected)
-  add_section(edit rows, design, "Other pairs", others)
-
-  "{study.trials} trials keep {study.summary()} apart.\n"
-    + unicode.format_table(rows, [])
-    + "\n{footnote}"
+  layout = PlanLayout(design)
+  var out = Output()
+  out.add("{study.trials} trials keep {study.summary()} apart.\n")
+  layout.add_section(edit out, "Settings", design.masks, write)
+  layout.add_section(edit out, "Suspected pairs", suspected, write)
+  layout.add_section(edit out, "Other pairs", others, write)
+  out.add("\n{footnote}")
+  out.flush(write)
 }
 
 const footnote: Str = """
@@ -27,56 +31,152 @@ const footnote: Str = """
 
   """
 
-fn add_section(edit rows: List<List<Text>>, design: Design, title: Str, masks: [Mask]) {
-  var section = List<List<Text>>()
+// The widths include the gap after the column.
+type PlanLayout {
+  design: read Design,
+  names: List<Snippet>,
+  masks: List<Snippet>,
+  mask_width: Size,
+  xor_width: Size,
+  no_mask: Snippet,
+  after_xor: Snippet,
+}
+
+fn PlanLayout.new(design: Design) -> PlanLayout {
+  xor_size = if design.masks.size < 2 { 0 } else { 2 * mask_digits(design) + " ^ ".size }
+  xor_width = max("XOR of".size, xor_size) + gap
+  mask_width = mask_column_width(design)
+  PlanLayout {
+    design,
+    names: names_of(design),
+    masks: design.masks.map(mask => Snippet(binary(design, mask))),
+    mask_width,
+    xor_width,
+    no_mask: spaces(mask_width),
+    after_xor: spaces(xor_width - xor_size),
+  }
+}
+
+fn PlanLayout.add_section<E>(
+  self,
+  edit out: Output,
+  title: Str,
+  masks: [Mask],
+  write: fn([u8]) fails E,
+) {
+  var has_heading = false
   for mask in masks {
-    for i, effect in design.effects_with(mask) {
-      shown_mask = if i == 0 { binary(design, mask) } else { "" }
-      section.push([shown_mask, xor_of(design, effect), label(design, effect, is_first: i == 0)])
+    effects = @design.effects_with(mask)
+    if effects.is_empty() { continue }
+    if not replace(edit has_heading, true) {
+      out.add("\n{"Mask".pad_end(@mask_width)}{"XOR of".pad_end(@xor_width)}{title}\n")
+    }
+
+    add_left(edit out, binary(@design, mask), @mask_width)
+    for i, effect in effects {
+      if i > 0 { out.add_snippet(@no_mask) }
+      if effect is :pair(pair) {
+        out.add_snippet(@masks[pair.first])
+        out.add(" ^ ")
+        out.add_snippet(@masks[pair.second])
+        out.add_snippet(@after_xor)
+      } else {
+        out.add_repeated(' ', @xor_width)
+      }
+
+      if i > 0 { out.add(or_else) }
+      add_name(edit out, @names, effect)
+      out.end_line(write)
     }
   }
-
-  if section.is_empty() { return }
-  rows.push([])
-  rows.push(["Mask", "XOR of", title])
-  rows.append(section)
 }
 
-fn binary(design: Design, mask: Mask) -> Text {
-  Int(mask).to_radix(2, design.study.trials.trailing_zeros())
+const or_else: Str = "  or "
+
+fn names_of(design: Design) -> List<Snippet> {
+  design.study.settings.map(setting => Snippet(setting.name))
 }
 
-fn xor_of(design: Design, effect: Effect) -> Text {
-  :pair(pair) = effect else return ""
-  "{binary(design, design.masks[pair.first])} ^ {binary(design, design.masks[pair.second])}"
+inline fn add_name(edit out: Output, names: [Snippet], effect: Effect) {
+  match effect {
+    :setting(i) => out.add_snippet(names[i])
+    :pair(pair) => {
+      out.add_snippet(names[pair.first])
+      out.add(" × ")
+      out.add_snippet(names[pair.second])
+    }
+  }
 }
 
-fn label(design: Design, effect: Effect, is_first: Bool) -> Text {
-  name = effect.name_in(design.study)
-  if is_first { name } else { "  or {name}" }
+fn mask_digits(design: Design) -> Size { design.study.trials.trailing_zeros() }
+
+fn mask_column_width(design: Design) -> Size { max("Mask".size, mask_digits(design)) + gap }
+
+fn binary(design: Design, mask: Mask) -> Text { Int(mask).to_radix(2, mask_digits(design)) }
+
+fn spaces(count: Size) -> Snippet { Snippet(" ".repeat(count)) }
+
+fn add_left(edit out: Output, cell: Str, width: Size) {
+  out.add(cell)
+  out.add_repeated(' ', width - cell.size)
+}
+
+fn add_right(edit out: Output, cell: Str, width: Size) {
+  out.add_repeated(' ', width - gap - cell.size)
+  out.add(cell)
+  out.add_repeated(' ', gap)
 }
 
 // Lists every estimate, with all the settings and pairs that it could belong to.
-pub fn ranking_report(design: Design, ranking: Ranking) -> Text {
+pub fn write_ranking<E>(design: Design, ranking: Ranking, write: fn([u8]) fails E) {
   places = decimal_places(ranking)
   largest = ranking.estimates[0].change
-  var rows: List<List<Text>> = [["Rank", "Estimate", "Size", "Mask", "Effect"]]
+  widths: [Size; 4] = [
+    max("Rank".size, "{ranking.estimates.size}".size) + gap,
+    max("Estimate".size, signed(largest, places).size) + gap,
+    max("Size".size, bar(largest, largest).size) + gap,
+    mask_column_width(design),
+  ]
+  names = names_of(design)
+  next_name = Snippet(" ".repeat(widths.sum()) + or_else)
+
+  var out = Output()
+  out.add("The mean of the {design.study.trials} results is {ranking.mean.to_fixed(places)}.\n\n")
+  add_cells(edit out, ["Rank", "Estimate", "Size", "Mask"], widths)
+  out.add("Effect\n")
   for i, estimate in ranking.estimates {
-    names = names_with(design, estimate.mask)
-    change = signed(estimate.change, places)
-    rows.push([
-      "{i + 1}",
-      change,
-      bar(estimate.change, largest),
-      binary(design, estimate.mask),
-      names[0],
-    ])
-    for name in names[1..] { rows.push(["", "", "", "", name]) }
+    (change, mask) = (estimate.change, estimate.mask)
+    add_cells(
+      edit out,
+      ["{i + 1}", signed(change, places), bar(change, largest), binary(design, mask)],
+      widths,
+    )
+
+    effects = design.effects_with(mask)
+    if effects.first() is some(first) {
+      add_name(edit out, names, first)
+    } else {
+      out.add("(noise, or three or more settings)")
+    }
+
+    if design.important_effect(mask) is some(:pair(_)) { out.add(" (suspected)") }
+    out.end_line(write)
+    for at in 1..effects.size {
+      out.add_snippet(next_name)
+      add_name(edit out, names, effects[at])
+      out.end_line(write)
+    }
   }
 
-  "The mean of the {design.study.trials} results is {ranking.mean.to_fixed(places)}.\n\n"
-    + unicode.format_table(rows, [:right, :right])
-    + "\n{estimate_footnote}{footnote}"
+  out.add("\n{estimate_footnote}{footnote}")
+  out.flush(write)
+}
+
+fn add_cells(edit out: Output, cells: [Text; 4], widths: [Size; 4]) {
+  add_right(edit out, cells[0], widths[0])
+  add_right(edit out, cells[1], widths[1])
+  add_left(edit out, cells[2], widths[2])
+  add_left(edit out, cells[3], widths[3])
 }
 
 const estimate_footnote: Str = """
@@ -84,14 +184,6 @@ const estimate_footnote: Str = """
   A pair is high where its two settings are both high or both low.
 
   """
-
-fn names_with(design: Design, mask: Mask) -> List<Text> {
-  var names = List<Text>()
-  for i, effect in design.effects_with(mask) { names.push(label(design, effect, is_first: i == 0)) }
-  if names.is_empty() { names.push("(noise, or three or more settings)") }
-  if design.important_effect(mask) is some(:pair(_)) { names[0].add(" (suspected)") }
-  names
-}
 
 // Shows two digits of the middle estimate, which is usually about the size of the noise, and three
 // of the largest.

@@ -1,9 +1,17 @@
 import csv
 import random
-import ./filled_sheet { Experiment }
+import unicode
+import ./filled_sheet { Experiment, Measurement }
 import ./planner
+import ./reference_report
 import ./samples { all_pairs, study_of }
 import ./sheet
+
+fn ranking_report(design: Design, ranking: Ranking) -> Text {
+  var bytes = List<u8>()
+  write_ranking(design, ranking, piece => bytes.extend(piece))
+  bytes.into_text() else panic("a report is text")
+}
 
 // Works out each setting's and pair's column from the printed sheet, with no use of masks.
 fn columns_by_name(design: Design) -> Map<Text, List<Bool>> {
@@ -62,4 +70,32 @@ test "a mask with no setting or pair is still listed" {
 test "the largest and smallest results can be printed" {
   expect report_of([1e60, -1e60, 1e-60, 0.0]).contains("#")
   expect report_of([1.000_000_000_000_1e-60, 1e-60, 1e-60, 1e-60]).contains("#")
+}
+
+test "both reports match the reference's tables" (seed: u32) {
+  var rng = random.new(seed)
+  trials = each(2, 4, 16, 64, 512)
+  masks = rng.sample(List.filled_by(trials - 1, i => u16(i + 1)), rng.between(1, 12))
+  var study = study_of(trials, masks.size, rng.sample(all_pairs(masks.size), rng.below(3)))
+  for edit setting in study.settings { setting.name.add("温度".repeat(rng.below(8))) }
+  design = Design(study, masks) catch _ { return }
+  var plan = List<u8>()
+  write_plan(design, piece => plan.extend(piece))
+  expect plan.utf8() == reference_report.plan_report(design)
+
+  unit = 10.0.powi(rng.between(-50, 50) / rng.between(1, 50))
+  levels = rng.choice([1, 2, 1000]) else panic("there are three")
+  results = List.filled_by(trials, _ => Measurement(unit * F64(rng.below(levels) - levels / 2)))
+  ranked = ranking.rank(Experiment { design, results })
+  expect ranking_report(design, ranked) == reference_report.ranking_report(design, ranked)
+}
+
+// So the reports can print names as they are.
+test "a study refuses every character that a table would have to change" {
+  var safe = "a"
+  for code in 0..0x11_0000 {
+    if Char.of(u32(code)) is some(c) and not c.is_unsafe_to_print() { safe.push_char(c) }
+  }
+
+  expect unicode.format_table([[safe]], []) == "{safe}\n"
 }

@@ -1,0 +1,119 @@
+// The reports as they were first written, by building each table whole. The real ones have to
+// match.
+import unicode
+import ./design { Design, Effect }
+import ./masks { Mask }
+import ./ranking { Ranking, magnitude }
+
+// Lists each mask that's in use, with all of its effects and the XOR that gives each pair.
+pub fn plan_report(design: Design) -> Text {
+  study = design.study
+  suspected = study.pairs.map(pair => design.masks[pair.first] ^ design.masks[pair.second])
+  others = List
+    .filled_by(study.trials - 1, i => u16(i + 1))
+    .filter(mask => design.important_effect(mask) is none)
+  var rows = List<List<Text>>()
+  add_section(edit rows, design, "Settings", design.masks)
+  add_section(edit rows, design, "Suspected pairs", suspected)
+  add_section(edit rows, design, "Other pairs", others)
+
+  "{study.trials} trials keep {study.summary()} apart.\n"
+    + unicode.format_table(rows, [])
+    + "\n{footnote}"
+}
+
+const footnote: Str = """
+  The trials can't tell apart the effects that are joined by "or", as they share a mask.
+  Interactions of three or more settings aren't listed.
+
+  """
+
+fn add_section(edit rows: List<List<Text>>, design: Design, title: Str, masks: [Mask]) {
+  var section = List<List<Text>>()
+  for mask in masks {
+    for i, effect in design.effects_with(mask) {
+      shown_mask = if i == 0 { binary(design, mask) } else { "" }
+      section.push([shown_mask, xor_of(design, effect), label(design, effect, is_first: i == 0)])
+    }
+  }
+
+  if section.is_empty() { return }
+  rows.push([])
+  rows.push(["Mask", "XOR of", title])
+  rows.append(section)
+}
+
+fn binary(design: Design, mask: Mask) -> Text {
+  Int(mask).to_radix(2, design.study.trials.trailing_zeros())
+}
+
+fn xor_of(design: Design, effect: Effect) -> Text {
+  :pair(pair) = effect else return ""
+  "{binary(design, design.masks[pair.first])} ^ {binary(design, design.masks[pair.second])}"
+}
+
+fn label(design: Design, effect: Effect, is_first: Bool) -> Text {
+  name = effect.name_in(design.study)
+  if is_first { name } else { "  or {name}" }
+}
+
+// Lists every estimate, with all the settings and pairs that it could belong to.
+pub fn ranking_report(design: Design, ranking: Ranking) -> Text {
+  places = decimal_places(ranking)
+  largest = ranking.estimates[0].change
+  var rows: List<List<Text>> = [["Rank", "Estimate", "Size", "Mask", "Effect"]]
+  for i, estimate in ranking.estimates {
+    names = names_with(design, estimate.mask)
+    change = signed(estimate.change, places)
+    rows.push([
+      "{i + 1}",
+      change,
+      bar(estimate.change, largest),
+      binary(design, estimate.mask),
+      names[0],
+    ])
+    for name in names[1..] { rows.push(["", "", "", "", name]) }
+  }
+
+  "The mean of the {design.study.trials} results is {ranking.mean.to_fixed(places)}.\n\n"
+    + unicode.format_table(rows, [:right, :right])
+    + "\n{estimate_footnote}{footnote}"
+}
+
+const estimate_footnote: Str = """
+  An estimate is the mean result where its effect is high, less the mean where it's low.
+  A pair is high where its two settings are both high or both low.
+
+  """
+
+fn names_with(design: Design, mask: Mask) -> List<Text> {
+  var names = List<Text>()
+  for i, effect in design.effects_with(mask) { names.push(label(design, effect, is_first: i == 0)) }
+  if names.is_empty() { names.push("(noise, or three or more settings)") }
+  if design.important_effect(mask) is some(:pair(_)) { names[0].add(" (suspected)") }
+  names
+}
+
+// Shows two digits of the middle estimate, which is usually about the size of the noise, and three
+// of the largest.
+fn decimal_places(ranking: Ranking) -> Int {
+  changes = ranking.estimates.map(estimate => estimate.change).filter(change => change != 0.0)
+  if changes.is_empty() {
+    return if ranking.mean == 0.0 { 0 } else { max(0, 2 - magnitude(ranking.mean)) }
+  }
+
+  max(0, max(1 - magnitude(changes[changes.size / 2]), 2 - magnitude(changes[0])))
+}
+
+fn signed(change: F64, places: Int) -> Text {
+  if change > 0.0 { "+{change.to_fixed(places)}" } else { change.to_fixed(places) }
+}
+
+const longest_bar = 16
+
+fn bar(change: F64, largest: F64) -> Text {
+  if change == 0.0 { return "" }
+  length = (F64(longest_bar) * (change / largest).abs()).round().to_int(0, longest_bar)
+    else panic("no estimate is larger than the first")
+  "#".repeat(length)
+}
