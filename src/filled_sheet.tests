@@ -1,6 +1,5 @@
 import random
-import ./samples { study_of }
-import ./sheet { blank_sheet }
+import ./samples { Piece, blank_sheet, study_of }
 
 // Returns the design's sheet, with ten times each trial's number as its result.
 fn filled_rows(design: Design, seed: Int = 1) -> List<List<Text>> {
@@ -37,18 +36,6 @@ test "reads back the masks and results, in any order" (seed: Int) {
   experiment = read(study, as_csv(filled_rows(Design(study, masks), seed)))
   expect experiment.design.masks == masks
   expect experiment.results == List.filled_by(trials, i => F64(10 * (i + 1)))
-}
-
-table Piece | text: Str {
-  mark      | "'"
-  equals    | "="
-  minus     | "-"
-  comma     | ","
-  quote     | "\""
-  space     | " "
-  zero      | "0"
-  letter    | "a"
-  kanji     | "高"
 }
 
 test "reads back any names and levels" (name: List<Piece>, low: List<Piece>, high: List<Piece>) {

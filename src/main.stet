@@ -103,7 +103,7 @@ fn run(command: Command) -> Answer {
 fn print(answer: Answer, write: fn([u8]) fails io.Error) {
   match answer {
     :plan(design) => report.write_plan(design, write)
-    :sheet(design, seed) => write(sheet.blank_sheet(design, seed))
+    :sheet(design, seed) => sheet.write_blank_sheet(design, seed, write)
     :ranking(design, ranked) => report.write_ranking(design, ranked, write)
   }
 }

@@ -4,8 +4,7 @@ import unicode
 import ./filled_sheet { Experiment, Measurement }
 import ./planner
 import ./reference_report
-import ./samples { all_pairs, study_of }
-import ./sheet
+import ./samples { all_pairs, blank_sheet, study_of }
 
 fn ranking_report(design: Design, ranking: Ranking) -> Text {
   var bytes = List<u8>()
@@ -15,7 +14,7 @@ fn ranking_report(design: Design, ranking: Ranking) -> Text {
 
 // Works out each setting's and pair's column from the printed sheet, with no use of masks.
 fn columns_by_name(design: Design) -> Map<Text, List<Bool>> {
-  var rows = csv.rows(sheet.blank_sheet(design, 1), ',')
+  var rows = csv.rows(blank_sheet(design, 1), ',')
   heading = rows.remove(0)
   rows.sort_by(row => row[1].to_int() else panic("it's a trial's number"))
   var columns = Map<Text, List<Bool>>()

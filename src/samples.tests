@@ -1,6 +1,8 @@
 // Studies for the tests of several modules, and a slow and obvious check of an assignment.
 import random { Rng }
+import ./design { Design }
 import ./masks { Mask, TrialCount }
+import ./sheet
 import ./study { Pair, Setting, Study }
 
 // The settings are named A, B, C and so on, and then S26, S27 and so on.
@@ -55,4 +57,23 @@ pub fn random_study(trials: TrialCount, edit rng: Rng) -> Study {
   }
 
   study_of(trials, settings, pairs)
+}
+
+// Parts of a name or a level that a spreadsheet treats specially, and some that it doesn't.
+pub table Piece | text: Str {
+  mark          | "'"
+  equals        | "="
+  minus         | "-"
+  comma         | ","
+  quote         | "\""
+  space         | " "
+  zero          | "0"
+  letter        | "a"
+  kanji         | "高"
+}
+
+pub fn blank_sheet(design: Design, seed: Int) -> Text {
+  var bytes = List<u8>()
+  sheet.write_blank_sheet(design, seed, piece => bytes.extend(piece))
+  bytes.into_text() else panic("a sheet is text")
 }

@@ -1,4 +1,5 @@
-import ./samples { study_of }
+import ./reference_sheet
+import ./samples { Piece, blank_sheet, study_of }
 import ./study { Study }
 
 fn twelve() -> Design {
@@ -38,4 +39,18 @@ test "a number is only marked if a spreadsheet would change it" {
   (levels, cells) = each(("-1 | 1.5", "-1 1.5"), ("0.50 | 2", "'0.50 2"))
   sheet = blank_sheet(Design(Study.parse("trials 2\nsetting Gap | {levels}"), [1]), 1)
   expect csv.rows(sheet, ',')[1..].map(row => row[2]).sorted().join(" ") == cells
+}
+
+test "matches the reference, whatever the levels are" (words: List<List<Piece>>, seed: Int) {
+  var text = "trials 64\n", rng = random.new(seed)
+  for i in 0..rng.between(1, 40) {
+    low = if words.get(i) is some(word) { word.map(piece => piece.text).join("") } else { "" }
+    text.add(
+      "setting S{i} | {low}{i} | {rng.choice(["on", "true", "3-4", "a long level"]) else ""}\n"
+    )
+  }
+
+  study = Study.parse(text)
+  design = Design(study, rng.sample(List.filled_by(63, i => u16(i + 1)), study.settings.size))
+  expect blank_sheet(design, seed) == reference_sheet.blank_sheet(design, seed)
 }
