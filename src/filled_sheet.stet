@@ -3,7 +3,8 @@
 import csv
 import unicode
 import ./design { Design }
-import ./masks { Mask, is_high }
+import ./level_record { LevelRecord }
+import ./masks { is_high }
 import ./study { Setting, Study, result_column, run_column, trial_column }
 import ./walsh
 
@@ -16,74 +17,126 @@ pub data Experiment { design: Design, results: List<Measurement> }
 
 pub data BadSheet { message: Text }
 
-// One row of the sheet, with a level for each of the study's settings. `notes` has its other cells.
-data Run { line: Int, is_high: List<Bool>, result: Measurement, notes: List<Text> }
+data Columns {
+  heading: List<Text>,
+  trial: Size,
+  settings: List<Size>,
+  result: Size,
+  notes: List<Size>,
+}
 
-data Columns { count: Size, trial: Size, settings: List<Size>, result: Size, notes: List<Size> }
+// Takes a sheet a piece at a time. It keeps each trial's result, and little else.
+pub type SheetReader {
+  study: read Study,
+  columns: Columns? = none,
+  lines_read: Size = 0,
+  unread: Text = "",  // These lines end inside quotes.
+  is_in_quotes: Bool = false,
+  lines: List<Size>,  // This has the line of each trial, or 0 if it hasn't come.
+  results: List<Measurement>,
+  levels: LevelRecord,
+  lows: List<u64>,  // This is scratch space, for one row's levels.
+  notes: Map<Int, List<Text>> = Map(),
+}
 
 pub fn read(study: Study, text: Str) -> Experiment {
-  runs = read_runs(study, text) catch csv.ParseError(e) { fail BadSheet { message: "{e}" } }
-  var masks = List<Mask>()
-  for i, setting in study.settings { masks.push(find_mask(runs, i, setting.name)) }
+  var reader = SheetReader(study)
+  reader.add(text)
+  reader.finish()
+}
+
+pub fn SheetReader.new(study: Study) -> SheetReader {
+  levels = LevelRecord(study.settings.size)
+  SheetReader {
+    study,
+    lines: List.filled(study.trials, Size(0)),
+    results: List.filled(study.trials, Measurement(0.0)),
+    lows: levels.all_high(),
+    levels,
+  }
+}
+
+// Every piece but the last has to end with a line ending.
+pub fn SheetReader.add(edit self, piece: Str) {
+  @unread.add(piece)
+  @is_in_quotes = @is_in_quotes != (piece.count("\"") % 2 == 1)
+  if not @is_in_quotes { @read_unread() }
+}
+
+fn SheetReader.read_unread(edit self) {
+  text = replace(edit @unread, "")
+
+  // A blank line goes first, so that a byte-order mark is only dropped at the start of the sheet.
+  lines_before = max(@lines_read - 1, 0)
+  source = if @lines_read == 0 { text } else { "\n{text}" }
+  @lines_read += text.count("\n")
+  var reader = csv.reader(source, ',')
+  {
+    while reader.next() { @add_row(reader.row, lines_before + reader.line) }
+  } catch csv.ParseError(e) {
+    fail BadSheet { message: "{csv.ParseError { ..e, line: lines_before + e.line }}" }
+  }
+}
+
+fn SheetReader.add_row(edit self, cells: [Text], line: Size) {
+  columns = @columns else {
+    @columns = find_columns(@study, cells)
+    return
+  }
+
+  if cells.all(cell => cell.is_blank()) { return }
+  if cells.size != columns.heading.size {
+    fail mistake(line, "it has {cells.size} cells, and the heading has {columns.heading.size}")
+  }
+
+  trial = read_trial(cells[columns.trial], @study.trials, line)
+  if @lines[trial - 1] != 0 {
+    fail mistake(line, "trial {trial} is already on line {@lines[trial - 1]}")
+  }
+
+  @lows.fill(0)
+  for i, setting in @study.settings {
+    @lows[i / 64] |= u64(not read_level(cells[columns.settings[i]], setting, line)) << (i % 64)
+  }
+
+  @results[trial - 1] = read_result(cells[columns.result], line)
+  @lines[trial - 1] = line
+  @levels.add(u16(trial - 1), edit @lows)
+  if not columns.notes.is_empty() {
+    @notes[trial - 1] = columns.notes.map(at => cell_key(cells[at]))
+  }
+}
+
+pub fn SheetReader.finish(edit self) -> Experiment {
+  if not @unread.is_empty() { @read_unread() }
+  columns = @columns else fail BadSheet { message: "it's empty" }
+  if @lines.find(0) is some(trial) { fail BadSheet { message: "trial {trial + 1} is missing" } }
+  for i, at in columns.notes {
+    if follows_a_mask(List.filled_by(@lines.size, trial => @notes[trial][i])) {
+      fail BadSheet {
+        message: "\"{columns.heading[at]}\" varies as a setting does, but isn't in the study",
+      }
+    }
+  }
+
+  masks = @levels.masks(@study.settings.size)
+  for i, mask in masks {
+    if mask == 0 or not @levels.follows_its_mask(i) {
+      highs = List.filled_by(@lines.size, trial => @levels.was_high(i, mask, u16(trial)))
+      fail explain_levels(@study.settings[i].name, highs, @lines)
+    }
+  }
+
+  study = @study
   design = Design(study, masks) catch e {
     names = "\"{e.earlier.name_in(study)}\" from \"{e.later.name_in(study)}\""
     fail BadSheet { message: "these trials can't tell {names}, and the study names both" }
   }
 
-  Experiment { design, results: runs.map(run => run.result) }
+  Experiment { design, results: @results.take() }
 }
 
 fn mistake(line: Int, message: Str) -> BadSheet { BadSheet { message: "line {line}: {message}" } }
-
-// Returns the runs in the order of their trials' numbers.
-fn read_runs(study: Study, text: Str) -> List<Run> {
-  var reader = csv.reader(text, ',')
-  if not reader.next() { fail BadSheet { message: "it's empty" } }
-  heading = reader.row
-  columns = find_columns(study, heading)
-
-  var by_trial = Map<Int, Run>()
-  while reader.next() {
-    if reader.row.all(cell => cell.is_blank()) { continue }
-    line = reader.line
-    if reader.row.size != columns.count {
-      fail mistake(line, "it has {reader.row.size} cells, and the heading has {columns.count}")
-    }
-
-    trial = read_trial(reader.row[columns.trial], study.trials, line)
-    if by_trial.get(trial) is some(earlier) {
-      fail mistake(line, "trial {trial} is already on line {earlier.line}")
-    }
-
-    var levels = List<Bool>()
-    for i, setting in study.settings {
-      levels.push(read_level(reader.row[columns.settings[i]], setting, line))
-    }
-
-    by_trial[trial] = Run {
-      line,
-      is_high: levels,
-      result: read_result(reader.row[columns.result], line),
-      notes: columns.notes.map(at => cell_key(reader.row[at])),
-    }
-  }
-
-  var runs = List<Run>()
-  for trial in 1..=study.trials {
-    runs.push(by_trial.swap_remove(trial)
-      else fail BadSheet { message: "trial {trial} is missing" })
-  }
-
-  for i, at in columns.notes {
-    if follows_a_mask(runs.map(run => run.notes[i])) {
-      fail BadSheet {
-        message: "\"{heading[at]}\" varies as a setting does, but isn't in the study",
-      }
-    }
-  }
-
-  runs
-}
 
 // If a setting were dropped from the study and its column taken for notes, the estimates wouldn't
 // list it among the effects that they could be confused with.
@@ -106,7 +159,7 @@ fn find_columns(study: Study, heading: [Text]) -> Columns {
   notes = List
     .filled_by(heading.size, at => Size(at))
     .filter(at => not known.has(at) and cell_key(heading[at]) != run_column)
-  Columns { count: heading.size, trial, settings, result, notes }
+  Columns { heading: copy heading, trial, settings, result, notes }
 }
 
 fn find_column(positions: Map<Text, List<Size>>, name: Str) -> Size {
@@ -147,28 +200,32 @@ fn read_result(cell: Str, line: Int) -> Measurement {
   Measurement.of(number) else fail mistake(line, "the result is too large or too small")
 }
 
-// With high as 1 and low as -1, a column's contrast for a mask is the number of trials in which the
-// two agree, less the number in which they differ. So one transform tries every mask.
-fn find_mask(runs: [Run], setting: Size, name: Str) -> Mask {
-  var agreement = runs.map(run => if run.is_high[setting] { 1 } else { -1 })
+// Says what's wrong with a column that follows no mask. With high as 1 and low as -1, its contrast
+// for a mask is the number of trials in which the two agree, less the number in which they differ.
+// So one transform finds the closest.
+fn explain_levels(name: Str, highs: [Bool], lines: [Size]) -> BadSheet {
+  var agreement = highs.map(high => if high { 1 } else { -1 })
   walsh.transform(edit agreement)
   closest =
     1 + (agreement[1..].find_max_by(n => n.abs()) else panic("there are two trials or more"))
-  mask = u16(closest)
-  if agreement[closest] == runs.size { return mask }
-  if agreement[closest] == -runs.size {
-    fail BadSheet { message: "{name} has its low and high levels the other way round in the study" }
+  if agreement[closest] == -highs.size {
+    return BadSheet {
+      message: "{name} has its low and high levels the other way round in the study",
+    }
   }
 
   // Two masks differ in half the trials, so if under a quarter are wrong, it's plain which they
   // are.
-  if 2 * agreement[closest] > runs.size {
-    for trial, run in runs {
-      if run.is_high[setting] != is_high(mask, u16(trial)) {
-        fail mistake(run.line, "{name} isn't at the level that was planned for trial {trial + 1}")
+  if 2 * agreement[closest] > highs.size {
+    for trial, high in highs {
+      if high != is_high(u16(closest), u16(trial)) {
+        return mistake(
+          lines[trial],
+          "{name} isn't at the level that was planned for trial {trial + 1}",
+        )
       }
     }
   }
 
-  fail BadSheet { message: "the levels of {name} aren't those of any run sheet" }
+  BadSheet { message: "the levels of {name} aren't those of any run sheet" }
 }

@@ -1,4 +1,5 @@
 import random
+import ./reference_filled_sheet
 import ./samples { Piece, blank_sheet, study_of }
 
 // Returns the design's sheet, with ten times each trial's number as its result.
@@ -115,4 +116,60 @@ test "a setting that was dropped from the study isn't taken for notes" {
   }
 
   expect refusal(small().study, as_csv(rows)) == "accepted"
+}
+
+// Returns the masks and results, or else the reason for refusing the sheet.
+fn outcome_of(read_sheet: fn() -> Experiment fails BadSheet) -> Text {
+  experiment = read_sheet() catch e { return e.message }
+  "{experiment.design.masks} {experiment.results}"
+}
+
+// Returns a sheet as someone might save it, with its columns in any order, and perhaps with notes.
+fn saved_sheet(design: Design, edit rng: random.Rng) -> Text {
+  var rows = filled_rows(design, rng.below(100))
+  notes = rng.choice<Str>(["", "dry", "two\nlines", "5\" nail"]) else panic("there are some")
+  if notes != "" {
+    for i, edit row in rows {
+      row.push(if i == 0 { "notes" } else if i % 3 == 0 { notes } else { "" })
+    }
+  }
+
+  var order = List.filled_by(rows[0].size, i => i)
+  if rng.chance(0.5) { rng.shuffle(edit order) }
+  text = as_csv(rows.map(row => order.map(i => row[i])))
+  if rng.chance(0.5) { text } else { text.replace("\r\n", "\n") }
+}
+
+test "matches the reference on any sheet, in any pieces" (seed: u32) {
+  var rng = random.new(seed), study = study_of(each(2, 8), 1)
+  study = study_of(study.trials, rng.between(1, study.trials - 1))
+  for edit setting in study.settings {
+    (setting.low, setting.high) = rng.choice<(Text, Text)>([
+      ("low", "high"),
+      ("1", "10"),
+      ("3-4", "高い温度"),
+      ("a long level", "a long level too"),
+      ("'a", "b,c"),
+    ]) else panic("there are some")
+  }
+
+  masks = rng.sample(List.filled_by(study.trials - 1, i => u16(i + 1)), study.settings.size)
+  var chars = saved_sheet(Design(study, masks), edit rng).char_list()
+  for _ in 0..each(0, 1, 2) {
+    at = rng.below(chars.size)
+    extra = rng.choice("\",\r\n '1H\u{feff}".char_list()) else panic("there are some")
+    if rng.chance(0.3) { chars.remove(at) } else { chars.insert(at, extra) }
+  }
+
+  text = chars.map(c => "{c}").join("")
+  expect outcome_of(() => reference_filled_sheet.read(study, text)) == outcome_of(() => {
+    var reader = SheetReader(study), piece = ""
+    for c in text.chars {
+      piece.push_char(c)
+      if c == '\n' and rng.chance(0.3) { reader.add(replace(edit piece, "")) }
+    }
+
+    reader.add(piece)
+    reader.finish()
+  })
 }

@@ -3,7 +3,7 @@ import cli
 import io
 import system
 import ./design { Design }
-import ./filled_sheet { Experiment }
+import ./filled_sheet { Experiment, SheetReader }
 import ./planner { Effort }
 import ./ranking { Ranking }
 import ./report
@@ -54,7 +54,34 @@ fn read_study(file: cli.File) -> Study {
   Study.parse(text) catch e { fail bad_file(file, e.message) }
 }
 
+const piece_size = 64 * 1024
+
+// Returns none unless it's a large file with nothing wrong in it. Reading it whole then says what
+// the trouble is, or tries again if the file was changed meanwhile.
+fn read_in_pieces(study: Study, path: Path) -> Experiment? {
+  {
+    stat = try io.stat(path)
+    if stat.kind != :file or stat.size <= piece_size { return none }
+    file = io.open(path)
+    file.fail_if_changed(() => {
+      var reader = SheetReader(study), buffer = List.filled(piece_size, u8(0)), at = 0
+      loop {
+        size = file.read_at(at, edit buffer)
+        is_last = size < buffer.size
+        end = if is_last { size } else { buffer.find_last('\n').map(last => last + 1) else 0 }
+        reader.add(try buffer[..end].utf8())
+        if is_last { return reader.finish() }
+        if end == 0 { buffer.grow_to(2 * size, 0) }
+        at += end
+      }
+    })
+  } catch _ {
+    none
+  }
+}
+
 fn read_experiment(study: Study, file: cli.File) -> Experiment {
+  if read_in_pieces(study, file.path()) is some(experiment) { return experiment }
   text = read_text(file)
   filled_sheet.read(study, text) catch e { fail bad_file(file, e.message) }
 }

@@ -142,3 +142,19 @@ test "rank refuses a sheet with no results" with scenarios {
     expect run_command("rank oven blank") == refused(2, "blank: line 2: the result is missing")
   })
 }
+
+test "a sheet that's read in pieces ranks as one that's read whole" with scenarios {
+  // One row's note is longer than a piece, and the others' have line breaks.
+  var long = ""
+  for i, line in oven_results.lines() {
+    long.add("{line},\"{if i == 3 { "é".repeat(50_000) } else { "note\n".repeat(500 * i) }}\"\n")
+  }
+
+  with_tool(() => {
+    write_file("results", oven_results)
+    write_file("long", long)
+    expect run_command("rank oven long") == run_command("rank oven results")
+    write_file("long", concat([long, "9,9", [u8(0xff)]]))
+    expect run_command("rank oven long") == refused(2, "long: it has to be saved as UTF-8")
+  })
+}
