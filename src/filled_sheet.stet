@@ -5,6 +5,7 @@ import unicode
 import ./design { Design }
 import ./level_record { LevelRecord }
 import ./masks { is_high }
+import ./row_scanner { RowScanner }
 import ./study { Setting, Study, result_column, run_column, trial_column }
 import ./walsh
 
@@ -23,12 +24,16 @@ data Columns {
   settings: List<Size>,
   result: Size,
   notes: List<Size>,
+  roles: List<Role>,
 }
+
+type Role = trial | setting(Size) | result | note | run
 
 // Takes a sheet a piece at a time. It keeps each trial's result, and little else.
 pub type SheetReader {
   study: read Study,
   columns: Columns? = none,
+  scanner: RowScanner? = none,
   lines_read: Size = 0,
   unread: Text = "",  // These lines end inside quotes.
   is_in_quotes: Bool = false,
@@ -58,8 +63,58 @@ pub fn SheetReader.new(study: Study) -> SheetReader {
 
 // Every piece but the last has to end with a line ending.
 pub fn SheetReader.add(edit self, piece: Str) {
-  @unread.add(piece)
-  @is_in_quotes = @is_in_quotes != (piece.count("\"") % 2 == 1)
+  var rest = piece
+  while @columns is none and not rest.is_empty() {
+    end = min(rest.find_or_end('\n') + 1, rest.size)
+    @add_as_csv(rest[..end])
+    rest = rest[end..]
+  }
+
+  while @unread.is_empty() and not rest.is_empty() {
+    end = rest.find_in_or_end(row_stops)
+    ending = if rest[end..].starts_with("\r\n") { 2 } else { Int(rest[end..].starts_with("\n")) }
+    if ending == 0 or not @add_plain_row(rest[..end]) { break }
+    rest = rest[end + ending..]
+  }
+
+  if not rest.is_empty() { @add_as_csv(rest) }
+}
+
+const row_stops = ascii_set("\"\r\n")
+
+// This is a shortcut for a row with no quotes. It returns false and adds nothing if the row is
+// blank or wrong, and leaves it for `add_row` to say why.
+fn SheetReader.add_plain_row(edit self, row: Str) -> Bool {
+  line = @lines_read + 1
+  columns = @columns else return false
+  edit scanner = @scanner else return false
+  if not scanner.scan(row, edit @lows) { return false }
+
+  var trial = 0, result: Measurement = 0.0, notes = List<Text>()
+  {
+    for other in scanner.other_cells {
+      cell = row[other.start..other.end]
+      match columns.roles[other.column] {
+        :trial => trial = read_trial(cell, @study.trials, line)
+        :setting(i) => mark_level(edit @lows, i, read_level(cell, @study.settings[i], line))
+        :result => result = read_result(cell, line)
+        :note => notes.push(cell_key(cell))
+        :run => {}
+      }
+    }
+  } catch _ {
+    return false
+  }
+
+  if @lines[trial - 1] != 0 { return false }
+  @add_trial(trial, line, result, notes)
+  @lines_read = line
+  true
+}
+
+fn SheetReader.add_as_csv(edit self, lines: Str) {
+  @unread.add(lines)
+  @is_in_quotes = @is_in_quotes != (lines.count("\"") % 2 == 1)
   if not @is_in_quotes { @read_unread() }
 }
 
@@ -80,7 +135,9 @@ fn SheetReader.read_unread(edit self) {
 
 fn SheetReader.add_row(edit self, cells: [Text], line: Size) {
   columns = @columns else {
-    @columns = find_columns(@study, cells)
+    found = find_columns(@study, cells)
+    @scanner = RowScanner(cells.size, @study.settings, found.settings)
+    @columns = found
     return
   }
 
@@ -96,15 +153,29 @@ fn SheetReader.add_row(edit self, cells: [Text], line: Size) {
 
   @lows.fill(0)
   for i, setting in @study.settings {
-    @lows[i / 64] |= u64(not read_level(cells[columns.settings[i]], setting, line)) << (i % 64)
+    mark_level(edit @lows, i, read_level(cells[columns.settings[i]], setting, line))
   }
 
-  @results[trial - 1] = read_result(cells[columns.result], line)
+  result = read_result(cells[columns.result], line)
+  @add_trial(trial, line, result, columns.notes.map(at => cell_key(cells[at])))
+}
+
+fn mark_level(edit lows: [u64], setting: Size, high: Bool) {
+  lows[setting / 64] |= u64(not high) << (setting % 64)
+}
+
+// Its levels are in `lows`.
+fn SheetReader.add_trial(
+  edit self,
+  trial: Int,
+  line: Size,
+  result: Measurement,
+  take notes: List<Text>,
+) {
+  @results[trial - 1] = result
   @lines[trial - 1] = line
   @levels.add(u16(trial - 1), edit @lows)
-  if not columns.notes.is_empty() {
-    @notes[trial - 1] = columns.notes.map(at => cell_key(cells[at]))
-  }
+  if not notes.is_empty() { @notes[trial - 1] = notes }
 }
 
 pub fn SheetReader.finish(edit self) -> Experiment {
@@ -155,11 +226,15 @@ fn find_columns(study: Study, heading: [Text]) -> Columns {
   var settings = List<Size>()
   for setting in study.settings { settings.push(find_column(positions, setting.name)) }
   result = find_column(positions, result_column)
-  known = Set.of(settings + [trial, result])
-  notes = List
-    .filled_by(heading.size, at => Size(at))
-    .filter(at => not known.has(at) and cell_key(heading[at]) != run_column)
-  Columns { heading: copy heading, trial, settings, result, notes }
+  var roles = List.filled(heading.size, Role.note)
+  if positions.get(run_column) is some(runs) {
+    for at in runs { roles[at] = :run }
+  }
+
+  for i, at in settings { roles[at] = :setting(i) }
+  (roles[trial], roles[result]) = (:trial, :result)
+  notes = List.filled_by(heading.size, at => Size(at)).filter(at => roles[at] == :note)
+  Columns { heading: copy heading, trial, settings, result, notes, roles }
 }
 
 fn find_column(positions: Map<Text, List<Size>>, name: Str) -> Size {
