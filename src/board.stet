@@ -145,12 +145,12 @@ pub inline fn Roster.add_work(self, charged: Lanes, edit totals: [u32; 16 * bloc
 }
 
 pub inline fn Roster.work_of_step(self, charged: Lanes) -> Int {
-  var total = @work_per_step
+  var total: u32 = 0
   for k in 0..16 * blocks {
     total += if (charged >> k) & 1 == 1 { @work[k] } else { 0 }
   }
 
-  total
+  @work_per_step + total
 }
 
 inline fn tightest_lane<planes, blocks>(open: [Sets<planes>; blocks], waiting: Lanes) -> u32 {

@@ -178,7 +178,7 @@ simd fn Planes.explore<planes, blocks>(
     untried.keep_below(span >> @dropped_bits)
   }
 
-  var ending = Ending.exhausted, next = copy board
+  var ending = Ending.exhausted, next = Board { open: clashes, partners: clashes, waiting: 0 }
   loop {
     if may_sweep and @forecasts[depth].favors_sweep(untried.size(), @first_work, @work) {
       swept = sweeper.sweep(roster, board, step, untried, @work)

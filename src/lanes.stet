@@ -17,7 +17,9 @@ pub inline fn xored(row: Row, offset: SmallMask) -> Row {
   var bytes = [u8(0); 64], swapped = [u8(0); 64], moved = [u8(0); 64], result = [u32(0); 16]
   for k in 0..16 { bytes.store_le32(4 * k, row[k]) }
   for k in 0..64 { swapped[k] = low[bytes[k] & 15] | high[bytes[k] >> 4] }
-  for k in 0..64 { moved[k] = swapped[order[k]] }
+
+  // A byte stays within its 16, and saying so makes this far quicker with AVX2.
+  for k in 0..64 { moved[k] = swapped[k / 16 * 16 + Int(order[k] & 15)] }
   for k in 0..16 { result[k] = moved.load_le32(4 * k) }
   result
 }
@@ -73,11 +75,9 @@ fn list_single_bits() -> [u32; 128] {
   bits
 }
 
-type Place = u8 where it < 64
-
 // For one offset, these give what each half of a byte becomes, and where each byte comes from.
 type Shuffle {
-  byte_order: [Place; 64],
+  byte_order: [u8; 64],
   low_half: [u8; 16],
   high_half: [u8; 16],
   padding: [u8; 32] = [0; 32],  // It makes the size a power of two, which is quicker to index.

@@ -14,15 +14,16 @@ pub type SweepEnd =
 // `tries` counts the masks that were placed.
 pub data Swept { end: SweepEnd, tries: Int, work: Int }
 
-// The lists are kept from one sweep to the next.
+// A batch is taken from one stack, and the boards that follow go on the other, so none is ever
+// copied. The lists are kept from one sweep to the next, and are longer than the stacks.
 pub type Sweeper<planes, blocks> {
-  stack: List<Board<planes, blocks>> = [],
-  batch: List<Board<planes, blocks>> = [],
+  from: List<Board<planes, blocks>> = [],
+  to: List<Board<planes, blocks>> = [],
 }
 
 pub fn new<planes, blocks>() -> Sweeper<planes, blocks> { Sweeper {} }
 
-const batch_size = 24
+const batch_size = 16
 
 // The order matters if the step's group has another setting to place, since a mask that fails for
 // the first is closed to the second. It also does if the step may lead to an assignment.
@@ -41,25 +42,24 @@ pub simd fn Sweeper.sweep(
 ) -> Swept {
   require not masks.is_empty()
 
-  @batch.grow_to(batch_size, first)
-  edit batch = @batch[..batch_size]
-  batch[0] = first
+  @from.grow_to(1, first)
+  @from[0] = first
   var steps = [first_step; batch_size], choices = [masks; batch_size]
-  var count = 1, height = 0, batch_tries = masks.size(), tries = 0, work = 0
+  var from_height = 0, count = 1, to_height = 0, batch_tries = masks.size(), tries = 0, work = 0
   while count > 0 {
-    if @stack.size < height + batch_tries { @stack.grow_to(height + batch_tries, first) }
-    edit stack = @stack[..]
+    if @to.size < to_height + batch_tries { @to.grow_to(to_height + batch_tries, first) }
+    edit to = @to[..]
 
     // Every board that follows goes on the stack, and a dead end is written over by the next.
     var lane_work = [u32(0); 16 * blocks]
-    for i in 0..count {
+    for i, board in @from[from_height..from_height + count] {
       step = steps[i]
-      clashes = batch[i].clashes(step, roster)
+      clashes = board.clashes(step, roster)
       var untried = copy choices[i]
       loop {
-        short = batch[i].place(step, clashes, untried.least(), roster, edit stack[height])
+        short = board.place(step, clashes, untried.least(), roster, edit to[to_height])
         roster.add_work(charged_lanes(step.later, short), edit lane_work)
-        height += Int(short == 0)
+        to_height += Int(short == 0)
         untried.remove_least()
         if untried.is_empty() { break }
       }
@@ -69,16 +69,20 @@ pub simd fn Sweeper.sweep(
     work += lane_work.sum(each_lane => Int(each_lane)) + batch_tries * roster.work_per_step
     if work >= most_work { return Swept { end: :out_of_work, tries, work } }
 
-    count = min(height, batch_size)
-    height -= count
+    if to_height > 0 {
+      swap(edit @from, edit @to)
+      swap(edit from_height, edit to_height)
+    }
+
+    count = min(from_height, batch_size)
+    from_height -= count
     batch_tries = 0
-    for i in 0..count {
-      step = stack[height + i].next_step(roster)
+    for i, board in @from[from_height..from_height + count] {
+      step = board.next_step(roster)
       if not can_sweep(step, roster) { return Swept { end: :order_matters, tries, work } }
-      masks_left = stack[height + i].choices(step)
+      masks_left = board.choices(step)
       (steps[i], choices[i]) = (step, masks_left)
       batch_tries += masks_left.size()
-      batch[i] = stack[height + i]
     }
   }
 
