@@ -24,7 +24,9 @@ pub type Design {
   claim @masks.size == @study.settings.size
   claim every mask in @masks { 0 < mask < @study.trials }
   claim @positions.size == @study.trials
-  claim every i, mask in @masks { @positions[mask] == i }
+  claim every mask in @masks {
+    @positions[mask] < @masks.size and @masks[@positions[mask]] == mask
+  }
   claim every mask, i in @positions { i == 0 or (i < @masks.size and @masks[i] == mask) }
   // Each important effect is the one owner of its mask.
   claim every i, mask in @masks { @important.get(mask) is some(:setting(owner)) and owner == i }
@@ -49,9 +51,29 @@ pub fn Design.new(take study: Study, take masks: List<Mask>) -> Design {
     reserve(edit important, masks[pair.first] ^ masks[pair.second], :pair(pair))
   }
 
-  var positions = List.filled(study.trials, u16(0))
-  for i, mask in masks { positions[mask] = u16(i) }
+  positions = list_positions(masks, study.trials)
   Design { study, masks, important, positions }
+}
+
+fn list_positions(masks: [Mask], trials: Size) -> List<u16> {
+  require every mask in masks { mask < trials }
+  claim result.size == trials
+  claim every mask in masks { result[mask] < masks.size and masks[result[mask]] == mask }
+  claim every mask, i in result { i == 0 or (i < masks.size and masks[i] == mask) }
+
+  var positions = List.filled(trials, u16(0))
+  for i, mask in masks {
+    invariant positions.size == trials
+    invariant every done in masks[..i] {
+      positions[done] < masks.size and masks[positions[done]] == done
+    }
+
+    invariant every other, at in positions { at == 0 or (at < masks.size and masks[at] == other) }
+
+    positions[mask] = u16(i)
+  }
+
+  positions
 }
 
 fn reserve(edit important: Map<Mask, Effect>, mask: Mask, effect: Effect) {
