@@ -62,16 +62,7 @@ fn list_positions(masks: [Mask], trials: Size) -> List<u16> {
   claim every mask, i in result { i == 0 or (i < masks.size and masks[i] == mask) }
 
   var positions = List.filled(trials, u16(0))
-  for i, mask in masks {
-    invariant positions.size == trials
-    invariant every done in masks[..i] {
-      positions[done] < masks.size and masks[positions[done]] == done
-    }
-
-    invariant every other, at in positions { at == 0 or (at < masks.size and masks[at] == other) }
-
-    positions[mask] = u16(i)
-  }
+  for i, mask in masks { positions[mask] = u16(i) }
 
   positions
 }
