@@ -41,11 +41,11 @@ pub inline fn Board.next_step(self, roster: Roster<blocks>) -> Step {
 
 // Returns the masks that the step's setting can take.
 pub inline fn Board.choices(self, step: Step) -> LaneSet<planes> {
-  lanes.in_lane(@open[step.lane / 16 % u32(blocks)], step.lane % 16)
+  lanes.in_lane(@open[step.lane / 16], step.lane % 16)
 }
 
 pub inline fn Board.clashes(self, step: Step, roster: Roster<blocks>) -> Clashes<planes, blocks> {
-  lane = step.lane % u32(16 * blocks)
+  lane = step.lane
 
   // The setting's partners have to make a free mask with it.
   var clashes = [[[u32(0); 16]; planes]; blocks]
@@ -85,6 +85,7 @@ pub inline fn Board.clashes(self, step: Step, roster: Roster<blocks>) -> Clashes
     }
   }
 
+  // The setting's pairs with its placed partners are no longer free, which the last lane records.
   for plane in 0..planes {
     own = @partners[lane / 16][plane][lane % 16]
     for k in 0..16 {
@@ -107,7 +108,7 @@ pub inline fn Board.place(
 ) -> Lanes {
   var short: Lanes = 0
   for block in 0..blocks {
-    bits = u16.wrap(roster.partners[step.lane % u32(16 * blocks)] >> (16 * block))
+    bits = u16.wrap(roster.partners[step.lane] >> (16 * block))
     var open = [[u32(0); 16]; planes]
     for plane in 0..planes {
       moved_to = lanes.xored_plane<planes>(plane, mask)
@@ -166,7 +167,7 @@ inline fn tightest_lane<planes, blocks>(open: [Sets<planes>; blocks], waiting: L
 
   var least = u32.max_value()
   for k in 0..16 { least = min(least, keys[k]) }
-  least % u32(16 * blocks)
+  least % u32(16 * blocks)  // A key's low bits are its lane.
 }
 
 // Once few enough groups are left, they're moved into one block, which halves the cost of a step.

@@ -62,6 +62,8 @@ type Ending = found | exhausted | out_of_work
 
 fn Planes.new<planes>(problem: Problem, goal: Goal) -> Planes<planes> {
   roster = list_groups(problem, goal)
+
+  // Every mask is open but 0, which counts as each group's partner. Odd masks have no 0 among them.
   var open = [[u32(0); 16]; planes], partners = [[[u32(0); 16]; planes]; 2]
   for plane in 0..planes {
     count = ((problem.trials >> dropped_bits(goal)) - 32 * plane).clamp(0, 32)
@@ -70,7 +72,7 @@ fn Planes.new<planes>(problem: Problem, goal: Goal) -> Planes<planes> {
     for edit block in partners { block[plane] = [zero; 16] }
   }
 
-  partners[1][0][15] = 1
+  partners[1][0][15] = 1  // A placed mask XORed with 0 is that mask, so every group loses it.
   all = u32((1 << problem.groups.size) - 1)
   waiting = if all == roster.loners { all } else { all & ~roster.loners }
 
@@ -156,6 +158,8 @@ simd fn Planes.explore<planes, blocks>(
   if blocks == 2 {
     if (board.waiting | roster.loners).count_ones() < 16 {
       var (narrow_roster, narrow_board) = narrowed(roster, board)
+
+      // Only narrow boards are swept. The sweeper is borrowed, so that its lists outlast this call.
       var narrow_sweeper = replace(edit @sweeper, sweep.new<planes, 1>())
       ending = @explore(edit narrow_roster, edit narrow_sweeper, edit narrow_board, depth, span)
       @sweeper = narrow_sweeper
@@ -166,7 +170,7 @@ simd fn Planes.explore<planes, blocks>(
   step = board.next_step(roster)
   clashes = board.clashes(step, roster)
   may_sweep = blocks == 1 and span == @trials and can_sweep(step, roster)
-  lane = step.lane % u32(16 * blocks)
+  lane = step.lane
   unplaced = roster.unplaced[lane]
   if unplaced > 1 { roster.unplaced[lane] = unplaced - 1 }
 
@@ -178,6 +182,7 @@ simd fn Planes.explore<planes, blocks>(
     untried.keep_below(span >> @dropped_bits)
   }
 
+  // `next` is written before it's read, so any board will do to start with.
   var ending = Ending.exhausted, next = Board { open: clashes, partners: clashes, waiting: 0 }
   loop {
     if may_sweep and @forecasts[depth].favors_sweep(untried.size(), @first_work, @work) {
@@ -228,7 +233,7 @@ inline fn Planes.survives<planes, blocks>(
 inline fn Planes.skip(edit self, swept: Swept, edit untried: LaneSet<planes>) {
   @work -= swept.work
   @draws.skip(2 * swept.tries)
-  untried.keep_below(0)
+  untried.clear()
 }
 
 // Removes and returns the first mask from a random start.

@@ -133,6 +133,8 @@ pub inline fn LaneSet.remove(edit self, mask: SmallMask) {
   }
 }
 
+pub inline fn LaneSet.clear(edit self) { (@low, @high) = (0, 0) }
+
 pub inline fn LaneSet.remove_zero_if(edit self, is_wanted: Bool) { @low &= ~u64(is_wanted) }
 
 pub inline fn LaneSet.keep_below(edit self, end: Size) {
