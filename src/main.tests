@@ -154,6 +154,10 @@ test "a sheet that's read in pieces ranks as one that's read whole" with scenari
     write_file("results", oven_results)
     write_file("long", long)
     expect run_command("rank oven long") == run_command("rank oven results")
+
+    // Reading it whole would hide a failure to read it in pieces.
+    expect read_in_pieces(Study.parse(oven), "long") is not none
+
     write_file("long", concat([long, "9,9", [u8(0xff)]]))
     expect run_command("rank oven long") == refused(2, "long: it has to be saved as UTF-8")
   })

@@ -80,3 +80,26 @@ test "no trial repeats another, unless there are more trials than combinations" 
   rows = List.filled_by(32, trial => design.masks.map(mask => (mask & u16(trial)).count_ones() % 2))
   expect Set.of(rows).size == min(32, 1 << settings)
 }
+
+// The first version of the planner chose these masks, before any of it was tuned.
+test "a study keeps the masks that it has always had" {
+  (trials, pair_count, masks) = each(
+    (32, 13, "16 8 25 1 19 13 2 14 4 21 7 11 26 22"),
+    (64, 32, "2 32 63 38 48 4 8 1 13 27 53 41 16 58 54 51 57 7 44 14 18 35 47"),
+    (
+      128,
+      60,
+      "64 58 25 1 113 74 127 30 109 38 11 61 73 4 52 107 118 23 8 92 85 67 51 16 120 82 37 13 "
+        + "32 41",
+    ),
+    (
+      256,
+      60,
+      "32 246 231 8 64 179 60 193 220 31 13 228 113 102 203 82 128 161 85 131 171 94 4 26 189 "
+        + "223 211 39 71 133 16 50 146 19 200 127 217 112 109 73",
+    ),
+  )
+  n = masks.split(' ').list().size
+  pairs = List.filled_by(pair_count, i => (i % n, (i + 1 + 2 * (i / n) + i * i % 5) % n))
+  expect plan(study_of(trials, n, pairs)).masks.map(mask => "{mask}").join(" ") == masks
+}
