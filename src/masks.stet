@@ -78,7 +78,7 @@ proof fn second_half(mask: Mask, half: u16, count: Int) {
   }
 }
 
-proof fn top_bit_flips(mask: Mask, half: u16, trial: Trial) {
+pub proof fn top_bit_flips(mask: Mask, half: u16, trial: Trial) {
   require half.is_power_of_two(), trial < half
   claim is_high(mask, half + trial) == (is_high(mask, trial) == ((mask & half) == 0)) by bits
 }
