@@ -1,7 +1,7 @@
 // Estimates the effect of every mask from the results.
 import ./filled_sheet { Experiment, Measurement }
 import ./masks { Mask }
-import ./walsh
+import ./walsh { contrast }
 
 // `change` is the mean result where the mask is high, less the mean where it's low.
 pub data Estimate { mask: Mask, change: F64 }
@@ -14,15 +14,30 @@ pub data Ranking { mean: F64, estimates: List<Estimate> }
 const digits_kept = 14
 
 pub fn rank(experiment: Experiment) -> Ranking {
-  scale = scale_for(experiment.results)
-  var contrasts = experiment.results.map(result => {
-    (result * scale).round().to_int() else panic("a scaled result has 14 digits")
-  })
+  spec count = experiment.results.size
+  spec factor = scale_for(experiment.results)
+  spec numbers = whole_numbers(experiment.results, factor)
 
+  // Every mask but 0 is ranked, just once.
+  claim result.estimates.size == count - 1
+  claim every mask in 1..count {
+    any estimate in result.estimates { estimate.mask == mask }
+  }
+
+  // A mask is high in half of the trials, so this is its high mean less its low mean.
+  claim every estimate in result.estimates {
+    identical(estimate.change, 2.0 * F64(contrast(numbers, estimate.mask)) / F64(count) / factor)
+  }
+
+  claim every j, later in result.estimates {
+    every i in 0..j { outranks(numbers, result.estimates[i].mask, later.mask) }
+  }
+
+  scale = scale_for(experiment.results)
+  var contrasts = whole_numbers(experiment.results, scale)
   walsh.transform(edit contrasts)
 
-  var order = List.filled_by(contrasts.size - 1, i => u16(i + 1))
-  order.sort_by_int(mask => -contrasts[mask].abs())
+  order = largest_first(contrasts)
   trials = F64(contrasts.size)
   Ranking {
     mean: F64(contrasts[0]) / trials / scale,
@@ -31,6 +46,41 @@ pub fn rank(experiment: Experiment) -> Ranking {
       change: 2.0 * F64(contrasts[mask]) / trials / scale,
     }),
   }
+}
+
+spec fn outranks(values: [Int], a: Mask, b: Mask) -> Bool {
+  (of_a, of_b) = (contrast(values, a).abs(), contrast(values, b).abs())
+  of_a > of_b or (of_a == of_b and a < b)
+}
+
+fn whole_numbers(results: [Measurement], scale: F64) -> List<Int> {
+  claim result.size == results.size
+  claim every trial, number in result { (results[trial] * scale).round().to_int() == number }
+
+  results.map(measured => {
+    (measured * scale).round().to_int() else panic("a scaled result has 14 digits")
+  })
+}
+
+fn largest_first(contrasts: [Int]) -> List<Mask> {
+  require every value in contrasts { value > Int.min_value() }
+  claim result.size == contrasts.size - 1
+  claim every mask in result { 0 < mask < contrasts.size }
+  claim every mask in 1..contrasts.size {
+    any ranked in result { ranked == mask }
+  }
+
+  claim every j, b in result {
+    every i in 0..j {
+      contrasts[result[i]].abs() > contrasts[b].abs()
+        or (contrasts[result[i]].abs() == contrasts[b].abs() and result[i] < b)
+    }
+  }
+
+  var order = List.filled_by(contrasts.size - 1, i => u16(i + 1))
+  prove every mask in 1..contrasts.size { order[mask - 1] == mask }
+  order.sort_by_int(mask => -contrasts[mask].abs())
+  order
 }
 
 // Returns the power of ten that gives the largest result `digits_kept` digits before its point.

@@ -46,3 +46,10 @@ test "the most trials with the most digits don't overflow" {
   expect (ranking.mean / result - 1.0).abs() < 1e-13
   expect ranking.estimates[0].change == 0.0
 }
+
+test "results are rounded at the 14th digit of the largest" {
+  expect ranked([1e13, 1e13 - 1.0]).estimates[0].change == 1.0
+  expect ranked([1e13, 1e13 - 0.6]).estimates[0].change == 1.0
+  expect ranked([1e13, 1e13 - 0.4]).estimates[0].change == 0.0
+  expect ranked([0.4, -1e13]).estimates[0].change == 1e13
+}
