@@ -1,5 +1,7 @@
 // Sets of masks for 16 groups of settings, side by side, so that a vector instruction works on all
 // of them. A row has 32 masks of each set, and a set takes one row for each of its `planes`.
+part proofs/lanes
+
 import masks as bit_masks
 
 pub type Row = [u32; 16]
@@ -8,20 +10,39 @@ pub type Sets<planes> = [Row; planes]
 // A mask of a study that's small enough for these sets.
 pub type SmallMask = u8 where it < 128
 
+// The set in this lane has this mask.
+pub spec fn has_mask<planes>(sets: Sets<planes>, lane: Int, mask: Int) -> Bool {
+  0 <= lane < 16 and 0 <= mask < 32 * planes and has_bit32(sets[mask / 32][lane], mask % 32)
+}
+
 // XORs every mask in the row with the low five bits of `offset`. Three of those move the bits of a
 // byte, and two move the bytes of a lane. The others choose the plane, as `xored_plane` says.
 pub inline fn xored(row: Row, offset: SmallMask) -> Row {
+  claim every lane in 0..16 {
+    every mask in 0..32 {
+      has_bit32(result[lane], mask) == has_bit32(row[lane], mask ^ Int(offset & 31))
+    }
+  }
+
+  claim every lane in 0..16 { result[lane] == xored_word(row[lane], offset & 31) }
+
   low = shuffles[offset & 31].low_half
   high = shuffles[offset & 31].high_half
   order = shuffles[offset & 31].byte_order
-  var bytes = [u8(0); 64], swapped = [u8(0); 64], moved = [u8(0); 64], result = [u32(0); 16]
+  var bytes = [u8(0); 64], swapped = [u8(0); 64], moved = [u8(0); 64], joined = [u32(0); 16]
   for k in 0..16 { bytes.store_le32(4 * k, row[k]) }
   for k in 0..64 { swapped[k] = low[bytes[k] & 15] | high[bytes[k] >> 4] }
 
   // A byte stays within its 16, and saying so makes this far quicker with AVX2.
   for k in 0..64 { moved[k] = swapped[k / 16 * 16 + Int(order[k] & 15)] }
-  for k in 0..16 { result[k] = moved.load_le32(4 * k) }
-  result
+  for k in 0..16 {
+    invariant every lane in 0..k { joined[lane] == word_at(moved, lane) }
+
+    joined[k] = moved.load_le32(4 * k)
+  }
+
+  proof stages_xor_each_mask(row, offset & 31, bytes, swapped, moved)
+  joined
 }
 
 pub inline fn xored_plane<planes>(plane: Size, offset: SmallMask) -> Size {
@@ -30,10 +51,29 @@ pub inline fn xored_plane<planes>(plane: Size, offset: SmallMask) -> Size {
 
 // Adds to each set the masks of the matching one in `other`, XORed with `offset`.
 pub inline fn add_xored<planes>(edit sets: Sets<planes>, other: Sets<planes>, offset: SmallMask) {
+  claim every lane in 0..16 {
+    every mask in 0..32 * planes {
+      has_mask(sets, lane, mask)
+        == (has_mask(old sets, lane, mask)
+          or has_mask(other, lane, (mask ^ Int(offset)) % (32 * planes)))
+    }
+  }
+
   for plane in 0..planes {
+    invariant every later in plane..planes { sets[later] == (old sets)[later] }
+    invariant every done in 0..plane {
+      every k in 0..16 {
+        sets[done][k]
+          == (old sets)[done][k]
+            | xored_word(other[xored_plane<planes>(done, offset)][k], offset & 31)
+      }
+    }
+
     moved = xored(other[xored_plane<planes>(plane, offset)], offset)
     for k in 0..16 { sets[plane][k] |= moved[k] }
   }
+
+  proof rows_add_each_mask(sets, old sets, other, offset)
 }
 
 pub inline fn without(row: Row, other: Row) -> Row {
