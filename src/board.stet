@@ -1,6 +1,6 @@
 // The state of a small search, with a lane for each group. It has the masks that every group has
 // left, so a step narrows them all at once, and is taken back by dropping its board.
-import ./lanes { LaneSet, Row, Sets, SmallMask }
+import ./lanes { LaneSet, Row, Sets, SmallMask, has_mask }
 
 // A bit for each lane.
 pub type Lanes = u32
@@ -106,11 +106,43 @@ pub inline fn Board.place(
   roster: Roster<blocks>,
   edit next: Board<planes, blocks>,
 ) -> Lanes {
+  // A group loses just its clashes, XORed with the mask.
+  claim every block in 0..blocks {
+    lanes.is_without_xored(next.open[block], @open[block], clashes[block], mask)
+  }
+
+  // A step is only a dead end if a waiting group has fewer masks than settings.
+  claim every lane in 0..16 * blocks {
+    has_bit32(result, lane)
+      == (has_bit32(step.later, lane) and is_short(next.open[lane / 16], lane, roster))
+  }
+
   var short: Lanes = 0
   for block in 0..blocks {
+    invariant every done in 0..block {
+      lanes.is_without_xored(next.open[done], @open[done], clashes[done], mask)
+    }
+
+    invariant every lane in 0..32 {
+      has_bit32(short, lane) == (lane < 16 * block and is_short(next.open[lane / 16], lane, roster))
+    }
+
+    spec earlier = next.open
     bits = u16.wrap(roster.partners[step.lane] >> (16 * block))
     var open = [[u32(0); 16]; planes]
     for plane in 0..planes {
+      invariant every done in 0..block { next.open[done] == earlier[done] }
+      invariant every to in 0..planes {
+        from = lanes.xored_plane<planes>(to, mask)
+        if from < plane {
+          next.open[block][to] == open[from] and every k in 0..16 {
+            open[from][k]
+              == @open[block][to][k] & ~lanes.xored_word(clashes[block][from][k], mask & 31)
+          }
+        }
+      }
+
+      proof lanes.planes_trade_places<planes>(plane, mask)
       moved_to = lanes.xored_plane<planes>(plane, mask)
       open[plane] = lanes.without(@open[block][moved_to], lanes.xored(clashes[block][plane], mask))
       next.open[block][moved_to] = open[plane]
@@ -125,13 +157,29 @@ pub inline fn Board.place(
       next.partners[block][plane] = row
     }
 
+    proof lanes.moved_planes_keep_sizes(next.open[block], open, mask)
+    proof lanes.rows_remove_each_mask(next.open[block], @open[block], clashes[block], mask)
+
     var needed = [u32(0); 16]
     for k in 0..16 { needed[k] = roster.unplaced[16 * block + k] }
-    short |= lanes.lanes_below(lanes.sizes(open), needed) << (16 * block)
+    short = with_block(short, block, lanes.lanes_below(lanes.sizes(open), needed))
   }
 
   next.waiting = step.later
   short & step.later
+}
+
+spec fn is_short<planes, blocks>(open: Sets<planes>, lane: Int, roster: Roster<blocks>) -> Bool {
+  0 <= lane < 16 * blocks and lanes.size_in_lane(open, lane % 16) < roster.unplaced[lane]
+}
+
+inline fn with_block(earlier: Lanes, block: Size, bits: u32) -> Lanes {
+  require block < 2
+  claim every lane in 0..32 {
+    has_bit32(result, lane) == (has_bit32(earlier, lane) or has_bit32(bits, lane - 16 * block))
+  } by bits
+
+  earlier | (bits << (16 * block))
 }
 
 // A step is charged for the waiting groups, up to the first of them that's short of masks.

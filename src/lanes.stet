@@ -76,13 +76,41 @@ pub inline fn add_xored<planes>(edit sets: Sets<planes>, other: Sets<planes>, of
   proof rows_add_each_mask(sets, old sets, other, offset)
 }
 
+// Each set is the one from `before`, less the masks of the one in `other` XORed with `offset`.
+pub spec fn is_without_xored<planes>(
+  sets: Sets<planes>,
+  before: Sets<planes>,
+  other: Sets<planes>,
+  offset: SmallMask,
+) -> Bool {
+  opaque
+
+  every lane in 0..16 {
+    every mask in 0..32 * planes {
+      has_mask(sets, lane, mask)
+        == (has_mask(before, lane, mask)
+          and not has_mask(other, lane, (mask ^ Int(offset)) % (32 * planes)))
+    }
+  }
+}
+
 pub inline fn without(row: Row, other: Row) -> Row {
+  claim every k in 0..16 { result[k] == row[k] & ~other[k] }
+
   var rest = [u32(0); 16]
   for k in 0..16 { rest[k] = row[k] & ~other[k] }
   rest
 }
 
+pub spec fn size_in_lane<planes>(sets: Sets<planes>, lane: Int) -> Int {
+  require 0 <= lane < 16
+
+  range_list(0, planes).sum(plane => sets[plane][lane].count_ones())
+}
+
 pub inline fn sizes<planes>(sets: Sets<planes>) -> Row {
+  claim every lane in 0..16 { result[lane] == size_in_lane(sets, lane) }
+
   var total = [u32(0); 16]
   for k in 0..16 {
     var size = u32(sets[0][k].count_ones())
@@ -98,7 +126,11 @@ pub inline fn sizes<planes>(sets: Sets<planes>) -> Row {
 }
 
 // Returns a bit for each lane in which `a` is less than `b`.
-pub inline fn lanes_below(a: Row, b: Row) -> u32 { bit_masks.bitmask_x16(k => a[k] < b[k]) }
+pub inline fn lanes_below(a: Row, b: Row) -> u32 {
+  claim every k in 0..32 { has_bit32(result, k) == (k < 16 and a[k] < b[k]) }
+
+  bit_masks.bitmask_x16(k => a[k] < b[k])
+}
 
 // Returns what one plane has of the set that's just `mask`.
 pub inline fn plane_of(mask: SmallMask, plane: Size) -> u32 {
@@ -142,9 +174,11 @@ fn list_shuffles() -> [Shuffle; 32] {
 
 // The set from one lane. Which word has a mask is hard to predict, so nothing here branches on it.
 pub type LaneSet<planes> { low: u64, high: u64 }
+  claim planes > 2 or @high == 0
 
 pub inline fn in_lane<planes>(sets: Sets<planes>, lane: Size) -> LaneSet<planes> {
   require lane < 16
+  claim every mask: SmallMask { result.has(mask) == has_mask(sets, lane, mask) }
 
   var low = u64(sets[0][lane]), high: u64 = 0
   if planes > 1 { low |= u64(sets[1][lane]) << 32 }
@@ -157,6 +191,8 @@ pub inline fn LaneSet.size(self) -> Int {
 }
 
 pub inline fn LaneSet.is_empty(self) -> Bool {
+  claim result == every mask in 0..128 { not @has(u8(mask)) } by bits
+
   if planes <= 2 { @low == 0 } else { @low | @high == 0 }
 }
 
@@ -165,6 +201,10 @@ pub inline fn LaneSet.has(self, mask: SmallMask) -> Bool {
 }
 
 pub inline fn LaneSet.remove(edit self, mask: SmallMask) {
+  claim if mask < 32 * planes {
+    every other: SmallMask { @has(other) == ((old self).has(other) and other != mask) }
+  }
+
   if planes <= 2 {
     @low &= ~(u64(1) << (mask & 63))
   } else {
@@ -179,6 +219,7 @@ pub inline fn LaneSet.remove_zero_if(edit self, is_wanted: Bool) { @low &= ~u64(
 
 pub inline fn LaneSet.keep_below(edit self, end: Size) {
   require end <= 64
+  claim every mask: SmallMask { @has(mask) == ((old self).has(mask) and mask < end) }
 
   if end < 64 { @low &= (u64(1) << end) - 1 }
   @high = 0
@@ -186,19 +227,32 @@ pub inline fn LaneSet.keep_below(edit self, end: Size) {
 
 // Returns the least mask, or 0 if there's none.
 pub inline fn LaneSet.least(self) -> SmallMask {
+  claim every mask: SmallMask {
+    if @has(mask) { @has(result) and result <= mask }
+  }
+
   low = @low.trailing_zeros()
   if planes <= 2 { return u8(low & 63) }
   u8((low + (@high.trailing_zeros() & -(low >> 6))) & 127)
 }
 
 pub inline fn LaneSet.remove_least(edit self) {
+  claim every mask: SmallMask {
+    @has(mask) == ((old self).has(mask) and mask != (old self).least())
+  }
+
+  proof clears_least_bit(@low)
+  proof clears_least_bit(@high)
   if planes > 2 { @high &= @high -% u64(@low == 0) }
   @low &= @low -% 1
 }
 
 // Returns the least mask that's at least `start`, or else the least of all.
 pub inline fn LaneSet.least_from(self, start: u8) -> SmallMask {
+  claim @is_empty() or @has(result)
+
   if planes <= 2 {
+    proof rotation_keeps_least(@low, start)
     return (start +% u8(@low.rotate_right(start).trailing_zeros())) & 63
   }
 
@@ -211,5 +265,16 @@ pub inline fn LaneSet.least_from(self, start: u8) -> SmallMask {
     high: (second >> shift) | ((first <<% 1) <<% (63 - shift)),
   }
 
+  proof shift_joins_words(first, second, shift)
+  proof shift_joins_words(second, first, shift)
+  prove if start & 64 == 0 {
+    (first, second) == (@low, @high)
+  } else {
+    (first, second) == (@high, @low)
+  }
+
+  prove every k: SmallMask { rotated.has(k) == @has((start +% k) & 127) }
+  prove @is_empty() or @has(@least())
+  prove @is_empty() or rotated.has((@least() -% start) & 127)
   (start +% rotated.least()) & 127
 }

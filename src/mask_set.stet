@@ -16,7 +16,23 @@ pub inline fn MaskSet.size(self) -> Int { @bits.sum(word => word.count_ones()) }
 
 // Keeps each mask whose XOR with `offset` is in `other`.
 pub inline fn MaskSet.keep_xored(edit self, other: MaskSet<words>, offset: Mask) {
-  for i in 0..words { @bits[i] &= other.xored_word(i, offset) }
+  claim every mask: Mask {
+    if mask < 64 * words and offset < 64 * words {
+      @has(mask) == ((old self).has(mask) and other.has(mask ^ offset))
+    }
+  } by {
+    xored_word_has(other, mask, offset, (old @bits))
+  }
+
+  for i in 0..words {
+    invariant every done in 0..i {
+      @bits[done] == (old @bits)[done] & other.xored_word(done, offset)
+    }
+
+    invariant every later in i..words { @bits[later] == (old @bits)[later] }
+
+    @bits[i] &= other.xored_word(i, offset)
+  }
 }
 
 // Removes each mask whose XOR with `offset` is in `other`.
@@ -47,6 +63,24 @@ pub fn MaskSet.first_from(self, start: Mask) -> Mask? {
 // The high bits of the offset choose another word, and the low six move the bits within it.
 inline fn MaskSet.xored_word(self, i: Size, offset: Mask) -> u64 {
   xor_positions(@bits[i ^ Int(offset >> 6)], offset & 63)
+}
+
+proof fn xored_word_has<words>(set: MaskSet<words>, mask: Mask, offset: Mask, kept: [u64; words]) {
+  require mask < 64 * words, offset < 64 * words
+
+  spec at = Int(mask >> 6)
+  claim has_bit(kept[at] & set.xored_word(at, offset), mask & 63)
+    == (has_bit(kept[at], mask & 63) and set.has(mask ^ offset))
+
+  (bit, moved) = (Int(mask & 63), set.xored_word(at, offset))
+  prove Int((mask ^ offset) >> 6) == at ^ Int(offset >> 6) by bits
+  prove Int((mask ^ offset) & 63) == bit ^ Int(offset & 63) by bits
+  prove has_bit(moved, bit) == set.has(mask ^ offset)
+  bit_of_both(kept[at], moved, bit)
+}
+
+proof fn bit_of_both(a: u64, b: u64, at: Int) {
+  claim has_bit(a & b, at) == (has_bit(a, at) and has_bit(b, at)) by bits
 }
 
 // Moves each bit to its position XOR `offset`, which tests 64 masks at once.

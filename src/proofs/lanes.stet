@@ -107,13 +107,91 @@ proof fn rows_add_each_mask<planes>(
   }
 }
 
+pub proof fn rows_remove_each_mask<planes>(
+  sets: Sets<planes>,
+  before: Sets<planes>,
+  other: Sets<planes>,
+  offset: SmallMask,
+) {
+  require every plane in 0..planes {
+    every k in 0..16 {
+      sets[plane][k]
+        == before[plane][k] & ~xored_word(other[xored_plane<planes>(plane, offset)][k], offset & 31)
+    }
+  }
+
+  claim is_without_xored(sets, before, other, offset)
+
+  prove every lane in 0..16 {
+    every mask in 0..32 * planes {
+      has_mask(sets, lane, mask)
+        == (has_mask(before, lane, mask)
+          and not has_mask(other, lane, (mask ^ Int(offset)) % (32 * planes)))
+    }
+  } by {
+    planes_move_each_mask(other, lane, mask, offset)
+    moved = xored_word(other[xored_plane<planes>(mask / 32, offset)][lane], offset & 31)
+    bit_of_both(before[mask / 32][lane], moved, mask % 32)
+  }
+}
+
+pub proof fn planes_trade_places<planes>(plane: Size, offset: SmallMask) {
+  require plane < planes
+  claim every other in 0..planes {
+    (xored_plane<planes>(other, offset) == plane) == (xored_plane<planes>(plane, offset) == other)
+  }
+}
+
+pub proof fn moved_planes_keep_sizes<planes>(a: Sets<planes>, b: Sets<planes>, offset: SmallMask) {
+  require every plane in 0..planes { a[plane] == b[xored_plane<planes>(plane, offset)] }
+  claim every lane in 0..16 { size_in_lane(a, lane) == size_in_lane(b, lane) } by {
+    cases offset >> 5
+  }
+}
+
+proof fn clears_least_bit(word: u64) {
+  claim every k in 0..64 {
+    has_bit(word & (word -% 1), k) == (has_bit(word, k) and k != word.trailing_zeros())
+  } by bits
+}
+
+proof fn rotation_keeps_least(word: u64, start: u8) {
+  spec least = word.rotate_right(start).trailing_zeros()
+  claim word == 0 or has_bit(word, (start +% u8(least)) & 63)
+
+  prove every k in 0..64 {
+    has_bit(word.rotate_right(start), k) == has_bit(word, (start +% u8(k)) & 63)
+  } by bits
+
+  prove word == 0 or word.rotate_right(start) != 0 by bits
+  has_its_least(word.rotate_right(start))
+}
+
+proof fn has_its_least(word: u64) {
+  claim word == 0 or has_bit(word, word.trailing_zeros()) by bits
+}
+
+proof fn shift_joins_words(a: u64, b: u64, shift: u8) {
+  require shift < 64
+
+  spec joined = (a >> shift) | ((b <<% 1) <<% (63 - shift))
+  claim every k in 0..64 {
+    has_bit(joined, k)
+      == if k + Int(shift) < 64 {
+        has_bit(a, k + Int(shift))
+      } else {
+        has_bit(b, k + Int(shift) - 64)
+      }
+  } by bits
+}
+
 proof fn byte_stays_in_lane(at: Int, step: Int) {
   require 0 <= at < 64, 0 <= step < 4
   claim (at ^ step) / 4 == at / 4 and (at ^ step) % 4 == (at % 4) ^ step by bits
   claim at / 16 * 16 + ((at ^ step) & 15) == at ^ step by bits
 }
 
-pub proof fn planes_move_each_mask<planes>(
+proof fn planes_move_each_mask<planes>(
   sets: Sets<planes>,
   lane: Int,
   mask: Int,
@@ -131,7 +209,7 @@ pub proof fn planes_move_each_mask<planes>(
   word_moves_each_bit(sets[source / 32][lane], offset & 31)
 }
 
-pub proof fn bit_of_both(a: u32, b: u32, at: Int) {
+proof fn bit_of_both(a: u32, b: u32, at: Int) {
   require 0 <= at < 32
   claim has_bit32(a | b, at) == (has_bit32(a, at) or has_bit32(b, at)) by bits
   claim has_bit32(a & ~b, at) == (has_bit32(a, at) and not has_bit32(b, at)) by bits
