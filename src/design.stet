@@ -1,5 +1,6 @@
 // A mask for each setting of a study. `Design.new` is the only way to make a Design, so nothing
 // that the search proposes or a run sheet says is used until it has been checked here.
+import ./assignment { are_apart, important_masks, keeps_apart, one_more_apart, pair_has_a_mask }
 import ./masks { Mask, combinations_are_even, high_in_half, times_high, times_together }
 import ./study { Pair, Study }
 
@@ -44,10 +45,24 @@ pub type Design {
 pub fn Design.new(take study: Study, take masks: List<Mask>) -> Design {
   require masks.size == study.settings.size, every mask in masks { 0 < mask < study.trials }
   claim if succeeds { result.study == old study and result.masks == old masks }
+  claim succeeds == keeps_apart(old study, old masks)
 
   var important = Map<Mask, Effect>()
-  for i, mask in masks { reserve(edit important, mask, :setting(i)) }
-  for pair in study.pairs {
+  spec wanted = important_masks(study.pairs, masks)
+  for i, mask in masks {
+    invariant are_apart(wanted[..i], study.trials)
+    invariant every other: Mask { important.has(other) == wanted[..i].has(other) }
+
+    proof one_more_apart(wanted, i, study.trials)
+    reserve(edit important, mask, :setting(i))
+  }
+
+  for i, pair in study.pairs {
+    invariant are_apart(wanted[..masks.size + i], study.trials)
+    invariant every other: Mask { important.has(other) == wanted[..masks.size + i].has(other) }
+
+    proof pair_has_a_mask(study, masks, i)
+    proof one_more_apart(wanted, masks.size + i, study.trials)
     reserve(edit important, masks[pair.first] ^ masks[pair.second], :pair(pair))
   }
 

@@ -1,5 +1,6 @@
 // A backtracking search for masks that keep the important effects apart. It places the setting with
 // the fewest masks left, and skips assignments that only relabel one that has already failed.
+import ./assignment { counts_of_an_assignment, is_impossible, keeps_apart }
 import ./draws { Draws }
 import ./lane_search { LaneSearch }
 import ./masks { Mask, TrialCount }
@@ -28,14 +29,19 @@ pub data Problem {
 }
 
 pub fn Problem.new(study: Study) -> Problem {
+  // Counting never rules out a study that some assignment would do for.
+  claim if result.is_ruled_out { is_impossible(study) }
+
   partners = study.partners()
   spare_masks = study.trials - 1 - study.settings.size - study.pairs.size
-  Problem {
-    trials: study.trials,
-    groups: group_settings(partners),
-    is_ruled_out: spare_masks < 0 or breaks_parity(study.trials, partners, spare_masks),
-    partners,
+  is_ruled_out = spare_masks < 0 or breaks_parity(study.trials, partners, spare_masks)
+  prove every masks: List<Mask> {
+    if keeps_apart(study, masks) { not is_ruled_out }
+  } by {
+    counts_of_an_assignment(study, partners, masks)
   }
+
+  Problem { trials: study.trials, groups: group_settings(partners), is_ruled_out, partners }
 }
 
 // Makes attempts at one goal.

@@ -5,6 +5,7 @@
 //     setting Gate size
 //     pair Melt temperature * Gate size
 import unicode
+import ./assignment { partner_count }
 import ./masks { TrialCount, max_trials }
 
 // `low` and `high` are the words for its two levels on the run sheet.
@@ -47,8 +48,13 @@ pub fn Study.summary(self) -> Text {
 
 // Returns, for each setting, the settings that it's suspected of interacting with, in order.
 pub fn Study.partners(self) -> List<List<Size>> {
+  claim result.size == @settings.size
+  claim every i, others in result { others.size == partner_count(@pairs, i) }
+
   var partners = List.filled(@settings.size, List<Size>())
-  for pair in @pairs {
+  for at, pair in @pairs {
+    invariant every i, others in partners { others.size == partner_count(@pairs[..at], i) }
+
     partners[pair.first].push(pair.second)
     partners[pair.second].push(pair.first)
   }
