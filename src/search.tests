@@ -1,4 +1,5 @@
 import random
+import ./proved_search { find_assignment }
 import ./reference_search { reference_search }
 import ./samples { all_pairs, has_no_collision, random_study, study_of }
 
@@ -82,6 +83,75 @@ test "agrees with a plain search when 16 trials are nearly full" (seed: u32) {
   expect_plain_answer(
     study_of(16, settings, rng.sample(all_pairs(settings), rng.between(13, 15) - settings))
   )
+}
+
+// Numbers the settings so that each has many partners before it, which the proved search needs to
+// be quick.
+fn renumbered(study: Study) -> Study {
+  pairs = study.pairs.flat_map(pair => [(pair.first, pair.second), (pair.second, pair.first)])
+  var weights = List.filled_by(study.settings.size, i => pairs.count(pair => pair.0 == i))
+  var numbers = List.filled(study.settings.size, 0)
+  for number in 0..numbers.size {
+    next = weights.find_max_by(weight => weight) else panic("there are settings")
+    (numbers[next], weights[next]) = (number, Int.min_value())
+    for (a, b) in pairs {
+      if a == next { weights[b] += numbers.size }
+    }
+  }
+
+  study_of(study.trials, numbers.size, pairs.map(((a, b)) => (numbers[a], numbers[b])))
+}
+
+// Tries the search for large studies too, and returns true if there's an assignment.
+fn expect_proved_answer(study: Study) -> Bool {
+  ordered = renumbered(study)
+  found = find_assignment(ordered)
+  if found is some(masks) { expect has_no_collision(ordered, masks) }
+  expect is_possible(study) == (found is not none)
+
+  var draws = Draws(), work = Int.max_value()
+  outcome = set_search.search(Problem(study), :nothing_more, edit draws, edit work)
+  expect (outcome == :impossible) == (found is none)
+  found is not none
+}
+
+// Two settings are partners if their kinds are, so with few kinds there are large groups.
+fn twelve_settings(kind_count: Int, most_pairs: Int, edit rng: random.Rng) -> Study {
+  var kinds = List.filled_by(12, i => if i < kind_count { i } else { rng.below(kind_count) })
+  rng.shuffle(edit kinds)
+  var links = all_pairs(kind_count) + List.filled_by(kind_count, kind => (kind, kind))
+  rng.shuffle(edit links)
+  var pairs = List<(Int, Int)>()
+  for link in links {
+    more =
+      all_pairs(12).filter(((a, b)) => link == (kinds[a], kinds[b]) or link == (kinds[b], kinds[a]))
+    if pairs.size + more.size <= most_pairs { pairs.extend(more) }
+  }
+
+  study_of(32, 12, pairs)
+}
+
+test "agrees with the proved search on twelve settings in 32 trials" {
+  set_time_limit(120s)
+  var rng = random.new(1), possible = 0, by_parity = 0, by_search = 0
+  for _ in 0..300 {
+    study = twelve_settings(rng.between(4, 12), rng.between(16, 19), edit rng)
+    if expect_proved_answer(study) {
+      possible += 1
+    } else if Problem(study).is_ruled_out {
+      by_parity += 1
+    } else {
+      by_search += 1
+    }
+  }
+
+  // These show that each way to answer was tried.
+  expect (possible, by_parity, by_search) == (187, 8, 105)
+}
+
+test "agrees with the proved search on any twelve settings" (seed: u32) {
+  var rng = random.new(seed)
+  _ = expect_proved_answer(twelve_settings(rng.between(2, 12), rng.between(10, 19), edit rng))
 }
 
 test "matches the published limits for studies in which every pair is important" {
