@@ -22,6 +22,7 @@ const improving_attempt = 50_000
 
 pub fn plan(study: Study, effort: Effort = 1) -> Design {
   claim if succeeds { result.study == study }
+  claim if fails :impossible { find_masks failed :impossible }
 
   masks = separate_every_pair(study) else separate_important_effects(study, effort)
   Design(study, masks) catch _ { panic("the search keeps the important effects apart") }
@@ -35,6 +36,10 @@ fn separate_important_effects(study: Study, effort: Effort) -> List<Mask> {
 // An unlucky early choice can cost a search far more than starting again would. So most attempts
 // are short, and a few are long enough to show that there's no answer.
 fn find_masks(problem: Problem, total_work: Int) -> List<Mask> {
+  // Neither running out of work nor missing a higher goal is taken for impossible.
+  claim if fails :impossible { Searcher.attempt returned :impossible }
+  claim before Searcher.new(_, goal) { goal == :nothing_more }
+
   var draws = Draws(), work_left = total_work, attempt = 0
   var searcher = Searcher(problem, :nothing_more)
   while work_left > 0 {

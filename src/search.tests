@@ -154,6 +154,48 @@ test "agrees with the proved search on any twelve settings" (seed: u32) {
   _ = expect_proved_answer(twelve_settings(rng.between(2, 12), rng.between(10, 19), edit rng))
 }
 
+// Chooses the masks first, and then suspects as many pairs as they keep apart, kind by kind.
+fn study_with_an_assignment(trials: TrialCount, edit rng: random.Rng) -> Study {
+  count = rng.between(1, min(trials - 1, 40))
+  masks = rng.sample(List.filled_by(trials - 1, i => u16(i + 1)), count)
+  kind_count = rng.between(1, 2 * count)
+  kinds = List.filled_by(count, _ => rng.below(kind_count))
+  var links = all_pairs(count)
+    .group_by(((a, b)) => (min(kinds[a], kinds[b]), max(kinds[a], kinds[b])))
+    .values()
+  rng.shuffle(edit links)
+
+  var pairs = List<(Int, Int)>(), taken = Set.of(masks)
+  for more in links {
+    wanted = Set.of(more.map(((a, b)) => masks[a] ^ masks[b]))
+    if wanted.size == more.size and not taken.has_any(wanted) {
+      taken.add_all(wanted)
+      pairs.extend(more)
+    }
+  }
+
+  study = study_of(trials, count, pairs)
+  expect has_no_collision(study, masks)
+  study
+}
+
+test "a study that was made from an assignment is never called impossible" {
+  set_time_limit(120s)
+  var rng = random.new(1)
+  (trials, studies) =
+    each((4, 10), (8, 200), (16, 2000), (32, 1000), (64, 300), (128, 100), (256, 50), (4096, 10))
+  for _ in 0..studies {
+    problem = Problem(study_with_an_assignment(trials, edit rng))
+
+    // An attempt that ran out of work mustn't leave anything behind for the next.
+    var searcher = Searcher(problem, :nothing_more), draws = Draws()
+    for limit in [0, 1_000, 100_000] {
+      var work = limit
+      expect searcher.attempt(edit draws, edit work) != :impossible
+    }
+  }
+}
+
 test "matches the published limits for studies in which every pair is important" {
   (trials, most) = each((8, 3), (16, 5), (32, 6), (64, 8), (128, 11))
   expect is_possible(study_of(trials, most, all_pairs(most)))
