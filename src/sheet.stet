@@ -1,10 +1,10 @@
 // The run sheet: a CSV file with a row for each trial, in the order in which to run them.
 import csv
-import masks as bit_masks
 import random
 import ./design { Design }
-import ./masks { Mask, Trial, is_high }
-import ./output { Output, Snippet }
+import ./levels { Column, Levels }
+import ./masks { is_high }
+import ./output { Output }
 import ./study { Setting, result_column, run_column, trial_column }
 
 // Writes the sheet with its results left blank. The sheet counts runs and trials from 1.
@@ -25,11 +25,9 @@ pub fn write_blank_sheet<E>(design: Design, seed: Int, write: fn([u8]) fails E) 
   )
   out.end_line(write)
 
-  // A cell that needs quotes changes how the rest of its row is written. Without one, a level is
-  // always written the same way.
   lows = row_of(edit writer, ["1", "1"], settings, i => settings[i].low)
   highs = row_of(edit writer, ["1", "1"], settings, i => settings[i].high)
-  levels = if lows.has('"') or highs.has('"') { none } else { Levels(design.masks, lows, highs) }
+  levels = plain_levels(design, lows, highs)
   for run, trial in order {
     if levels is some(known) {
       out.add_number(run + 1)
@@ -70,41 +68,39 @@ fn row_of(
   row
 }
 
-// For each four settings, this has their cells in all 16 combinations. `masks` is padded to a
-// multiple of 32.
-type Levels { masks: List<Mask>, fours: List<[Snippet; 16]> }
+// Takes a row with every setting low, and one with every setting high. A cell that needs quotes
+// changes how the rest of its row is written, so then this returns none. Without one, a level is
+// always written the same way.
+fn plain_levels(design: Design, lows: Str, highs: Str) -> Levels? {
+  claim if result is some(levels) { are_columns_of(design, levels.columns) }
 
-// Takes a row with every setting low, and one with every setting high.
-fn Levels.new(take masks: List<Mask>, lows: Str, highs: Str) -> Levels {
-  cells = [lows.split(',').list(), highs.split(',').list()]
-  var fours = List<[Snippet; 16]>(), text = ""
-  for start in 0..masks.size by 4 {
-    var four = [Snippet(""); 16]
-    for combination, edit snippet in four {
-      text.clear()
-      for i in start..min(start + 4, masks.size) {
-        text.add("{cells[(combination >> (i - start)) & 1][2 + i]},")
-      }
+  if lows.has('"') or highs.has('"') { return none }
+  (low_cells, high_cells) = (lows.split(',').list(), highs.split(',').list())
+  var columns = List<Column>()
+  for i, setting in design.study.settings {
+    invariant columns.size == i and every at, done in columns { is_column_of(design, at, done) }
 
-      snippet = Snippet(text)
-    }
-
-    fours.push(four)
+    column = Column { mask: design.masks[i], low: low_cells[2 + i], high: high_cells[2 + i] }
+    if not spells(column.low, setting.low) or not spells(column.high, setting.high) { return none }
+    columns.push(column)
   }
 
-  masks.grow_to(masks.size.round_up(32), 0)
-  Levels { masks, fours }
+  Levels(columns)
 }
 
-simd fn Levels.add_cells(self, trial: Trial, edit out: Output) {
-  for start in 0..@masks.size by 32 {
-    block = @masks[start..start + 32]
-    var highs = bit_masks.bitmask_x32(k => is_high(block[k], trial))
-    for four in @fours[start / 4..].first_items(8) {
-      out.add_snippet(four[highs & 15])
-      highs >>= 4
-    }
-  }
+// A cell has its level, perhaps after a spreadsheet's mark.
+fn spells(cell: Str, level: Str) -> Bool { cell == level or cell.strip_prefix("'") == level }
+
+spec fn are_columns_of(design: Design, columns: [Column]) -> Bool {
+  columns.size == design.masks.size
+    and every i, column in columns { is_column_of(design, i, column) }
+}
+
+spec fn is_column_of(design: Design, at: Int, column: Column) -> Bool {
+  setting = design.study.settings.get(at) else return false
+  design.masks.get(at) == column.mask
+    and spells(column.low, setting.low)
+    and spells(column.high, setting.high)
 }
 
 // :words puts a ' before a cell that a spreadsheet might change, as it would turn 3-4 into a date.

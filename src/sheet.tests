@@ -54,3 +54,11 @@ test "matches the reference, whatever the levels are" (words: List<List<Piece>>,
   design = Design(study, rng.sample(List.filled_by(63, i => u16(i + 1)), study.settings.size))
   expect blank_sheet(design, seed) == reference_sheet.blank_sheet(design, seed)
 }
+
+// Writing a cell at a time would hide a failure to prepare the levels.
+test "levels are prepared unless a cell is quoted, or isn't its level" {
+  design = Design(Study.parse("trials 2\nsetting Gap | 3-4 | wide"), [1])
+  expect plain_levels(design, "1,1,'3-4,", "1,1,wide,") is not none
+  expect plain_levels(design, "1,1,'3-4,\"\"", "1,1,wide,") is none
+  expect plain_levels(design, "1,1,wide,", "1,1,'3-4,") is none
+}
