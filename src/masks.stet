@@ -31,6 +31,23 @@ pub spec fn times_together(a: Mask, a_high: Bool, b: Mask, b_high: Bool, trials:
     + Int(is_high(a, last) == a_high and is_high(b, last) == b_high)
 }
 
+pub spec fn first_trials(count: Int) -> [Trial] {
+  claim if 0 <= count <= max_trials { result.size == count }
+  claim every i, trial in result { trial == i }
+
+  if count <= 0 or count > max_trials { return [] }
+  first_trials(count - 1) + [u16(count - 1)]
+}
+
+pub proof fn highs_are_counted(mask: Mask, trials: Int) {
+  claim times_high(mask, trials) == first_trials(trials).count(trial => is_high(mask, trial))
+}
+
+pub proof fn combinations_are_counted(a: Mask, a_high: Bool, b: Mask, b_high: Bool, trials: Int) {
+  claim times_together(a, a_high, b, b_high, trials) == first_trials(trials)
+    .count(trial => is_high(a, trial) == a_high and is_high(b, trial) == b_high)
+}
+
 pub proof fn high_in_half(mask: Mask, trials: TrialCount) {
   require 0 < mask < trials
   claim 2 * times_high(mask, trials) == trials

@@ -1,17 +1,24 @@
 // The run sheet: a CSV file with a row for each trial, in the order in which to run them.
 import csv
 import random
-import ./design { Design }
-import ./levels { Column, Levels }
-import ./masks { is_high }
+import ./design {
+  Design, each_setting_is_high_in_half_the_trials, every_pair_shows_each_combination_equally,
+}
+import ./levels { Column, Levels, cells_of }
+import ./masks { Trial, combinations_are_counted, first_trials, highs_are_counted, is_high }
 import ./output { Output }
-import ./study { Setting, result_column, run_column, trial_column }
+import ./study { Pair, Setting, result_column, run_column, trial_column }
 
 // Writes the sheet with its results left blank. The sheet counts runs and trials from 1.
 pub fn write_blank_sheet<E>(design: Design, seed: Int, write: fn([u8]) fails E) {
+  // There's one row for each run, with that run's trial.
+  claim if succeeds { add_row.calls.size == design.study.trials }
+  claim before add_row(_, run, trial, _, _, _) {
+    run == add_row.calls.size and run_order(design, seed).get(run) == trial
+  }
+
   settings = design.study.settings
-  var order = List.filled_by(design.study.trials, trial => u16(trial)), rng = random.new(seed)
-  rng.shuffle(edit order)
+  order = run_order(design, seed)
 
   // Excel only reads a file as UTF-8 if it starts with a byte-order mark.
   var out = Output()
@@ -29,22 +36,113 @@ pub fn write_blank_sheet<E>(design: Design, seed: Int, write: fn([u8]) fails E) 
   highs = row_of(edit writer, ["1", "1"], settings, i => settings[i].high)
   levels = plain_levels(design, lows, highs)
   for run, trial in order {
-    if levels is some(known) {
-      out.add_number(run + 1)
-      out.add(",")
-      out.add_number(Int(trial) + 1)
-      out.add(",")
-      known.add_cells(trial, edit out)
-    } else {
-      out.add(row_of(edit writer, ["{run + 1}", "{Int(trial) + 1}"], settings, i => {
-        if is_high(design.masks[i], trial) { settings[i].high } else { settings[i].low }
-      }))
-    }
+    invariant add_row.calls.size == run
 
+    add_row(design, run, trial, levels, edit writer, edit out)
     out.end_line(write)
   }
 
   out.flush(write)
+}
+
+fn run_order(design: Design, seed: Int) -> List<Trial> {
+  claim is_permutation(result, first_trials(design.study.trials))
+
+  var order = List.filled_by(design.study.trials, trial => u16(trial)), rng = random.new(seed)
+  prove order == first_trials(design.study.trials)
+  rng.shuffle(edit order)
+  order
+}
+
+fn add_row(
+  design: Design,
+  run: Size,
+  trial: Trial,
+  levels: Levels?,
+  edit writer: csv.Writer,
+  edit out: Output,
+) {
+  proved require if levels is some(known) { are_columns_of(design, known.columns) }
+  claim if levels is some(known) {
+    out.bytes
+      == old out.bytes
+        + signed_decimal(run + 1)
+        + [',']
+        + signed_decimal(trial + 1)
+        + [',']
+        + cells_of(known.columns, design.masks.size, trial)
+  } else {
+    any quoted_row(its_design, its_run, its_trial, _) returned row {
+      identical(its_design, design)
+        and (its_run, its_trial) == (run, trial)
+        and out.bytes == old out.bytes + row.bytes
+    }
+  }
+
+  if levels is some(known) {
+    out.add_number(run + 1)
+    out.add(",")
+    out.add_number(Int(trial) + 1)
+    out.add(",")
+    known.add_cells(trial, edit out)
+  } else {
+    out.add(quoted_row(design, run, trial, edit writer))
+  }
+}
+
+fn quoted_row(design: Design, run: Size, trial: Trial, edit writer: csv.Writer) -> Text {
+  // The CSV library is given the planned cells, in order. How it quotes them isn't proved here.
+  claim csv.Writer.write_cell.calls.size == design.masks.size + 3
+  claim before csv.Writer.write_cell(_, cell) {
+    cell.bytes == planned_cell(design, run, trial, csv.Writer.write_cell.calls.size)
+  }
+
+  writer.write_cell("{run + 1}")
+  writer.write_cell("{Int(trial) + 1}")
+  for i, setting in design.study.settings {
+    invariant csv.Writer.write_cell.calls.size == 2 + i
+
+    writer.write_cell(if is_high(design.masks[i], trial) { setting.high } else { setting.low })
+  }
+
+  end_row(edit writer, "")
+}
+
+spec fn planned_cell(design: Design, run: Int, trial: Trial, column: Int) -> [u8] {
+  if column == 0 { return signed_decimal(run + 1) }
+  if column == 1 { return signed_decimal(trial + 1) }
+  setting = design.study.settings.get(column - 2) else return []
+  if is_high(design.masks[column - 2], trial) { setting.high.bytes } else { setting.low.bytes }
+}
+
+// Down the rows, each setting is high in half of the runs.
+pub proof fn each_column_is_balanced(design: Design, seed: Int, setting: Size) {
+  require setting < design.masks.size
+  claim 2 * run_order(design, seed).count(trial => is_high(design.masks[setting], trial))
+    == design.study.trials
+
+  each_setting_is_high_in_half_the_trials(design, setting)
+  highs_are_counted(design.masks[setting], design.study.trials)
+}
+
+// Every two columns show each combination in a quarter of the runs.
+pub proof fn every_two_columns_are_balanced(
+  design: Design,
+  seed: Int,
+  pair: Pair,
+  a_high: Bool,
+  b_high: Bool,
+) {
+  require pair.second < design.masks.size
+
+  spec a = design.masks[pair.first]
+  spec b = design.masks[pair.second]
+  claim 4 * run_order(design, seed)
+      .count(trial => is_high(a, trial) == a_high and is_high(b, trial) == b_high)
+    == design.study.trials
+
+  every_pair_shows_each_combination_equally(design, pair, a_high, b_high)
+  combinations_are_counted(a, a_high, b, b_high, design.study.trials)
 }
 
 fn is_ascii(setting: Setting) -> Bool {
@@ -61,6 +159,10 @@ fn row_of(
 ) -> Text {
   for first in first_cells { writer.write_cell(first) }
   for i in 0..settings.size { writer.write_cell(cell(i)) }
+  end_row(edit writer, result)
+}
+
+fn end_row(edit writer: csv.Writer, result: Str) -> Text {
   writer.write_cell(result)
   writer.end_row()
   var row = writer.take_text()

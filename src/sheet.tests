@@ -23,6 +23,28 @@ test "the printed columns are balanced, alone and in pairs" (seed: Int) {
   }
 }
 
+// The larger sheets are passed on in several pieces, and the long levels don't fit a snippet's
+// head.
+test "every printed level is the planned one, with quotes and without" {
+  (trials, count) = each((4, 3), (32, 12), (64, 32), (64, 33), (256, 130))
+  level = each("x", "a level that is rather long ", "a, ")
+  var study = study_of(trials, count), rng = random.new(1)
+  for i, edit setting in study.settings { (setting.low, setting.high) = ("{level}{i}", "y{i}") }
+  masks = rng.sample(List.filled_by(trials - 1, i => u16(i + 1)), count)
+  text = blank_sheet(Design(study, masks), 1)
+  expect text.has('"') == level.has(',')
+
+  runs = csv.rows(text, ',')[1..].sorted_by(row => (row[1].size, row[1][..]))
+  expect runs.size == trials
+  for trial, row in runs {
+    levels = List.filled_by(count, i => {
+      if is_high(masks[i], u16(trial)) { "y{i}" } else { "{level}{i}" }
+    })
+
+    expect row[1..].join("|") == "{trial + 1}|{levels.join("|")}|"
+  }
+}
+
 test "the seed decides the order" {
   expect blank_sheet(twelve(), 1) == blank_sheet(twelve(), 1)
   expect blank_sheet(twelve(), 1) != blank_sheet(twelve(), 2)
