@@ -3,7 +3,7 @@
 import csv
 import unicode
 import ./design { Design }
-import ./level_record { LevelRecord }
+import ./level_record { Combination, LevelRecord, all_follow }
 import ./masks { is_high }
 import ./row_scanner { RowScanner }
 import ./study { Setting, Study, result_column, run_column, trial_column }
@@ -42,6 +42,13 @@ pub type SheetReader {
   levels: LevelRecord,
   lows: List<u64>,  // This is scratch space, for one row's levels.
   notes: Map<Int, List<Text>> = Map(),
+}
+  claim @lines.size == @study.trials
+  // No trial is taken twice.
+  claim every trial, line in @lines { times_added(@levels.added, trial) == Int(line != 0) }
+
+spec fn times_added(rows: [Combination], trial: Int) -> Int {
+  rows.count(row => row.number == trial)
 }
 
 pub fn read(study: Study, text: Str) -> Experiment {
@@ -169,16 +176,32 @@ fn SheetReader.add_trial(
   edit self,
   trial: Int,
   line: Size,
-  result: Measurement,
+  measured: Measurement,
   take notes: List<Text>,
 ) {
-  @results[trial - 1] = result
+  require line > 0
+  proved require trial < 1 or @lines.get(trial - 1) == 0
+  claim @levels.added
+    == old @levels.added + [Combination { number: u16(trial - 1), lows: old @lows }]
+  claim identical(@results, (old @results).with_item_at(trial - 1, measured))
+
+  @results[trial - 1] = measured
   @lines[trial - 1] = line
   @levels.add(u16(trial - 1), edit @lows)
   if not notes.is_empty() { @notes[trial - 1] = notes }
 }
 
 pub fn SheetReader.finish(edit self) -> Experiment {
+  // Of the rows that were read, no trial is missing or repeated, and no level departs from the
+  // design.
+  claim if succeeds {
+    every trial in 0..result.design.study.trials { times_added(@levels.added, trial) == 1 }
+  }
+
+  claim if succeeds {
+    every setting, mask in result.design.masks { all_follow(@levels.added, setting, mask) }
+  }
+
   if not @unread.is_empty() { @read_unread() }
   columns = @columns else fail BadSheet { message: "it's empty" }
   if @lines.find(0) is some(trial) { fail BadSheet { message: "trial {trial + 1} is missing" } }
@@ -190,7 +213,7 @@ pub fn SheetReader.finish(edit self) -> Experiment {
     }
   }
 
-  masks = @levels.masks(@study.settings.size)
+  masks = List.filled_by(@study.settings.size, i => @levels.mask_of(i))
   for i, mask in masks {
     if mask == 0 or not @levels.follows_its_mask(i) {
       highs = List.filled_by(@lines.size, trial => @levels.was_high(i, mask, u16(trial)))

@@ -18,7 +18,7 @@ test "gives back every level, whether or not it follows a mask" (seed: u32, alte
     record.add(trial, edit lows)
   }
 
-  masks = record.masks(settings)
+  masks = List.filled_by(settings, i => record.mask_of(i))
   if altered % 4 == 0 { expect masks == planned }
   for i, mask in masks {
     expect order.all(trial => record.was_high(i, mask, trial) == highs[trial][i])
