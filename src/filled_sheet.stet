@@ -25,7 +25,7 @@ data Columns {
   result: Size,
   notes: List<Size>,
   roles: List<Role>,
-}
+} where every i, at in settings { roles.get(at) == Role.setting(i) }
 
 type Role = trial | setting(Size) | result | note | run
 
