@@ -1,11 +1,13 @@
 // Reads a run sheet that has its results. The masks are worked out from the sheet's own columns, so
 // the ranking describes the trials that were run, whatever the planner would choose today.
+part proofs/filled_sheet
+
 import csv
 import unicode
 import ./design { Design }
-import ./level_record { Combination, LevelRecord, all_follow }
+import ./level_record { Combination, LevelRecord, all_follow, is_low }
 import ./masks { is_high }
-import ./row_scanner { RowScanner }
+import ./row_scanner { RowScanner, has_column }
 import ./study { Setting, Study, result_column, run_column, trial_column }
 import ./walsh
 
@@ -25,7 +27,18 @@ data Columns {
   result: Size,
   notes: List<Size>,
   roles: List<Role>,
-} where every i, at in settings { roles.get(at) == Role.setting(i) }
+}
+  where every i, at in settings { roles.get(at) == Role.setting(i) },
+    roles.get(trial) == Role.trial,
+    roles.get(result) == Role.result,
+    every at, role in roles {
+      match role {
+        :trial => at == trial
+        :setting(i) => settings.get(i) == at
+        :result => at == result
+        :note | :run => true
+      }
+    }
 
 type Role = trial | setting(Size) | result | note | run
 
@@ -44,12 +57,11 @@ pub type SheetReader {
   notes: Map<Int, List<Text>> = Map(),
 }
   claim @lines.size == @study.trials
+  claim if @scanner is some(scanner) and @columns is some(columns) {
+    is_scanner_for(scanner, columns, @study)
+  }
   // No trial is taken twice.
   claim every trial, line in @lines { times_added(@levels.added, trial) == Int(line != 0) }
-
-spec fn times_added(rows: [Combination], trial: Int) -> Int {
-  rows.count(row => row.number == trial)
-}
 
 pub fn read(study: Study, text: Str) -> Experiment {
   var reader = SheetReader(study)
@@ -92,19 +104,40 @@ const row_stops = ascii_set("\"\r\n")
 // This is a shortcut for a row with no quotes. It returns false and adds nothing if the row is
 // blank or wrong, and leaves it for `add_row` to say why.
 fn SheetReader.add_plain_row(edit self, row: Str) -> Bool {
+  claim if result {
+    has_taken(old self, self, row.bytes.parts(','))
+  } else {
+    @levels.added == old @levels.added and identical(@results, old @results)
+  }
+
   line = @lines_read + 1
   columns = @columns else return false
   edit scanner = @scanner else return false
   if not scanner.scan(row, edit @lows) { return false }
 
-  var trial = 0, result: Measurement = 0.0, notes = List<Text>()
+  var trial = 0, measured: Measurement = 0.0, notes = List<Text>()
+  spec cells = row.bytes.parts(',')
+  spec scanned = @lows
   {
-    for other in scanner.other_cells {
+    for at, other in scanner.other_cells {
+      spec done = scanner.other_cells[..at]
+
+      invariant if has_column(done, columns.trial) { has_number(cells[columns.trial], trial) }
+      invariant if has_column(done, columns.result) { has_result(cells[columns.result], measured) }
+      invariant every i, column in columns.settings {
+        if has_column(done, column) {
+          is_marked(@study, columns, cells, @lows, i)
+        } else {
+          is_low(@lows, i) == is_low(scanned, i)
+        }
+      }
+
       cell = row[other.start..other.end]
+      prove cell.bytes == cells[other.column]
       match columns.roles[other.column] {
         :trial => trial = read_trial(cell, @study.trials, line)
         :setting(i) => mark_level(edit @lows, i, read_level(cell, @study.settings[i], line))
-        :result => result = read_result(cell, line)
+        :result => measured = read_result(cell, line)
         :note => notes.push(cell_key(cell))
         :run => {}
       }
@@ -114,7 +147,7 @@ fn SheetReader.add_plain_row(edit self, row: Str) -> Bool {
   }
 
   if @lines[trial - 1] != 0 { return false }
-  @add_trial(trial, line, result, notes)
+  @add_trial(trial, line, measured, notes)
   @lines_read = line
   true
 }
@@ -141,6 +174,12 @@ fn SheetReader.read_unread(edit self) {
 }
 
 fn SheetReader.add_row(edit self, cells: [Text], line: Size) {
+  claim if succeeds and old @columns is not none and not cells.all(cell => cell.is_blank()) {
+    has_taken(old self, self, cells.map(cell => cell.bytes))
+  } else {
+    @levels.added == old @levels.added and identical(@results, old @results)
+  }
+
   columns = @columns else {
     found = find_columns(@study, cells)
     @scanner = RowScanner(cells.size, @study.settings, found.settings)
@@ -159,15 +198,24 @@ fn SheetReader.add_row(edit self, cells: [Text], line: Size) {
   }
 
   @lows.fill(0)
+  proof no_lows(@lows)
+  spec all_bytes = cells.map(cell => cell.bytes)
   for i, setting in @study.settings {
+    invariant every done in 0..i { is_marked(@study, columns, all_bytes, @lows, done) }
+    invariant every later in i..@study.settings.size { not is_low(@lows, later) }
+
     mark_level(edit @lows, i, read_level(cells[columns.settings[i]], setting, line))
   }
 
-  result = read_result(cells[columns.result], line)
-  @add_trial(trial, line, result, columns.notes.map(at => cell_key(cells[at])))
+  measured = read_result(cells[columns.result], line)
+  @add_trial(trial, line, measured, columns.notes.map(at => cell_key(cells[at])))
 }
 
 fn mark_level(edit lows: [u64], setting: Size, high: Bool) {
+  claim every other: Size {
+    is_low(lows, other) == (is_low(old lows, other) or (other == setting and not high))
+  }
+
   lows[setting / 64] |= u64(not high) << (setting % 64)
 }
 
@@ -270,27 +318,37 @@ fn find_column(positions: Map<Text, List<Size>>, name: Str) -> Size {
 fn cell_key(cell: Str) -> Text { unicode.name_key(csv.unescape_formula(unicode.trim(cell))) }
 
 fn read_trial(cell: Str, trials: Int, line: Int) -> Int {
+  claim if succeeds { has_number(cell.bytes, result) and 1 <= result <= trials }
+
   if unicode.trim(cell).to_int() is some(trial) and 1 <= trial <= trials { return trial }
   fail mistake(line, "the trial has to be from 1 to {trials}, and not \"{cell}\"")
 }
 
 // Returns true for the high level.
 fn read_level(cell: Str, setting: Setting, line: Int) -> Bool {
+  claim if succeeds { has_level(cell.bytes, setting, result) }
+
   // Most cells are as they were printed. One with a ' may have been marked for a spreadsheet.
   if (cell == setting.high or cell == setting.low) and not cell.has('\'') {
     return cell == setting.high
   }
 
-  key = cell_key(cell)
-  if key == unicode.name_key(setting.high) { return true }
-  if key == unicode.name_key(setting.low) { return false }
-  fail mistake(
+  respelled_level(cell, setting) else fail mistake(
     line,
     "{setting.name} has to be \"{setting.low}\" or \"{setting.high}\", and not \"{cell}\"",
   )
 }
 
+fn respelled_level(cell: Str, setting: Setting) -> Bool? {
+  key = cell_key(cell)
+  if key == unicode.name_key(setting.high) { return true }
+  if key == unicode.name_key(setting.low) { return false }
+  none
+}
+
 fn read_result(cell: Str, line: Int) -> Measurement {
+  claim if succeeds { has_result(cell.bytes, result) }
+
   text = unicode.trim(cell)
   if text.is_empty() { fail mistake(line, "the result is missing") }
   number =

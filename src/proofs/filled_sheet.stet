@@ -1,0 +1,66 @@
+// What it means for the reader to take a row as its cells have it.
+part of filled_sheet
+
+spec fn times_added(rows: [Combination], trial: Int) -> Int {
+  rows.count(row => row.number == trial)
+}
+
+// The reader has taken one more trial, with the number, the levels and the result in these cells.
+spec fn has_taken(before: SheetReader, after: SheetReader, cells: [List<u8>]) -> Bool {
+  columns = before.columns else return false
+  row = after.levels.added.last() else return false
+  measured = after.results.get(row.number) else return false
+  after.levels.added == before.levels.added + [row]
+    and after.results.size == before.results.size
+    and identical(after.results, before.results.with_item_at(row.number, measured))
+    and cells.get(columns.trial) is some(number)
+    and has_number(number, row.number + 1)
+    and cells.get(columns.result) is some(outcome)
+    and has_result(outcome, measured)
+    and every i in 0..before.study.settings.size {
+      is_marked(before.study, columns, cells, row.lows, i)
+    }
+}
+
+spec fn is_text(cell: [u8]) -> Bool { cell.size <= 1 << 48 and is_utf8(cell) }
+
+spec fn has_number(cell: [u8], number: Int) -> Bool {
+  opaque
+
+  is_text(cell) and unicode.trim(cell).to_int() is some(n) and n == number
+}
+
+spec fn has_result(cell: [u8], measured: F64) -> Bool {
+  opaque
+
+  is_text(cell) and unicode.trim(cell).to_float() is some(n) and identical(n, measured)
+}
+
+spec fn has_level(cell: [u8], setting: Setting, high: Bool) -> Bool {
+  level = if high { setting.high } else { setting.low }
+  cell == level.bytes or has_respelled_level(cell, setting, high)
+}
+
+spec fn has_respelled_level(cell: [u8], setting: Setting, high: Bool) -> Bool {
+  opaque
+
+  is_text(cell) and respelled_level(cell, setting) == high
+}
+
+spec fn is_scanner_for(scanner: RowScanner, columns: Columns, study: Study) -> Bool {
+  scanner.settings == study.settings
+    and scanner.positions == columns.settings
+    and scanner.column_count() == columns.roles.size
+}
+
+// The bit for a setting says what its cell does.
+spec fn is_marked(study: Study, columns: Columns, cells: [List<u8>], lows: [u64], i: Size) -> Bool {
+  setting = study.settings.get(i) else return false
+  at = columns.settings.get(i) else return false
+  cells.get(at) is some(cell) and has_level(cell, setting, not is_low(lows, i))
+}
+
+proof fn no_lows(lows: [u64]) {
+  require every word in lows { word == 0 }
+  claim every setting: Size { not is_low(lows, setting) }
+}
