@@ -125,8 +125,7 @@ fn outcome_of(read_sheet: fn() -> Experiment fails BadSheet) -> Text {
 }
 
 // Returns a sheet as someone might save it, with its columns in any order, and perhaps with notes.
-fn saved_sheet(design: Design, edit rng: random.Rng) -> Text {
-  var rows = filled_rows(design, rng.below(100))
+fn saved_sheet(take rows: List<List<Text>>, edit rng: random.Rng) -> Text {
   notes = rng.choice<Str>(["", "dry", "two\nlines", "5\" nail"]) else panic("there are some")
   if notes != "" {
     for i, edit row in rows {
@@ -140,29 +139,25 @@ fn saved_sheet(design: Design, edit rng: random.Rng) -> Text {
   if rng.chance(0.5) { text } else { text.replace("\r\n", "\n") }
 }
 
-test "matches the reference on any sheet, in any pieces" (seed: u32) {
-  var rng = random.new(seed), study = study_of(each(2, 8), 1)
-  study = study_of(study.trials, rng.between(1, study.trials - 1))
-  for edit setting in study.settings {
-    (setting.low, setting.high) = rng.choice<(Text, Text)>([
-      ("low", "high"),
-      ("1", "10"),
-      ("3-4", "高い温度"),
-      ("a long level", "a long level too"),
-      ("'a", "b,c"),
-    ]) else panic("there are some")
-  }
+fn random_design(trials: Int, settings: Size, edit rng: random.Rng) -> Design {
+  levels: List<(Text, Text)> = [
+    ("low", "high"),
+    ("1", "10"),
+    ("3-4", "高い温度"),
+    ("a long level", "a long level too"),
+    ("'a", "b,c"),
+  ]
 
-  masks = rng.sample(List.filled_by(study.trials - 1, i => u16(i + 1)), study.settings.size)
-  var chars = saved_sheet(Design(study, masks), edit rng).char_list()
-  for _ in 0..each(0, 1, 2) {
-    at = rng.below(chars.size)
-    extra = rng.choice("\",\r\n '1H\u{feff}".char_list()) else panic("there are some")
-    if rng.chance(0.3) { chars.remove(at) } else { chars.insert(at, extra) }
-  }
+  // One level with a comma puts quotes in half of the rows, which keeps them from the scanner.
+  choices = if settings < 8 or rng.chance(0.3) { levels.size } else { levels.size - 1 }
+  var study = study_of(trials, settings)
+  for edit setting in study.settings { (setting.low, setting.high) = levels[rng.below(choices)] }
+  Design(study, rng.sample(List.filled_by(trials - 1, i => u16(i + 1)), settings))
+}
 
-  text = chars.map(c => "{c}").join("")
-  expect outcome_of(() => reference_filled_sheet.read(study, text)) == outcome_of(() => {
+// Reads the text in random pieces, and returns the outcome.
+fn expect_reference_outcome(study: Study, text: Str, edit rng: random.Rng) -> Text {
+  outcome = outcome_of(() => {
     var reader = SheetReader(study), piece = ""
     for c in text.chars {
       piece.push_char(c)
@@ -171,5 +166,67 @@ test "matches the reference on any sheet, in any pieces" (seed: u32) {
 
     reader.add(piece)
     reader.finish()
+  })
+
+  expect outcome == outcome_of(() => reference_filled_sheet.read(study, text))
+  outcome
+}
+
+fn with_typos(text: Str, count: Size, edit rng: random.Rng) -> Text {
+  var chars = text.char_list()
+  for _ in 0..count {
+    at = rng.below(chars.size)
+    extra = rng.choice("\",\r\n '1H\u{feff}".char_list()) else panic("there are some")
+    if rng.chance(0.3) { chars.remove(at) } else { chars.insert(at, extra) }
+  }
+
+  chars.map(c => "{c}").join("")
+}
+
+test "matches the reference on any sheet, in any pieces" (seed: u32) {
+  var rng = random.new(seed)
+  trials = each(2, 8, 32)
+  design = random_design(trials, rng.between(1, trials - 1), edit rng)
+  saved = saved_sheet(filled_rows(design, seed), edit rng)
+  text = with_typos(saved, each(0, 1, 2), edit rng)
+  _ = expect_reference_outcome(design.study, text, edit rng)
+}
+
+type Change = capitals | typo | missing | repeated | replaced | altered | renumbered
+
+// A word holds the levels of 64 settings.
+test "refuses a missing, repeated or altered trial, however wide the sheet is" (seed: u32) {
+  set_time_limit(120s)
+  var rng = random.new(seed)
+  (trials, settings) = each((32, 12), (128, 64), (128, 65), (256, 130))
+  design = random_design(trials, settings, edit rng)
+  var rows = filled_rows(design, seed)
+  (row, other) = (rng.between(1, trials / 2), rng.between(trials / 2 + 1, trials))
+  column = 1 + if rng.chance(0.3) { settings } else { rng.between(1, settings) }
+  change = each(Change.all)
+  match change {
+    :capitals => rows[row] = rows[row].map(cell => cell.upper_ascii())
+    :typo => rows[row][column].add("x")
+    :missing => _ = rows.remove(row)
+    :repeated => rows.insert(other + 1, copy rows[row])
+    :replaced => rows[other] = rows[row]
+    :altered | :renumbered => {
+      unlike = 1
+        + (rows[1..].find_where(cells => cells[column] != rows[row][column]) else panic("half are"))
+      if change == :altered {
+        rows[row][column] = rows[unlike][column]
+      } else {
+        rows.edit_two(row, unlike, (edit a, edit b) => swap(edit a[1], edit b[1]))
+      }
+    }
+  }
+
+  outcome = expect_reference_outcome(design.study, saved_sheet(rows, edit rng), edit rng)
+  expect outcome.contains(match change {
+    :capitals => "{design.masks} {List.filled_by(trials, i => F64(10 * (i + 1)))}"
+    :typo => "has to be"
+    :missing => "is missing"
+    :repeated | :replaced => "is already on line"
+    :altered | :renumbered => "isn't at the level that was planned"
   })
 }

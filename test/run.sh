@@ -46,6 +46,19 @@ expect_effects_found 32 12 4     # The size in the spec.
 expect_effects_found 512 510 2   # Every mask is taken.
 expect_effects_found 65536 40 8  # The most trials.
 
+# Damages the last of those sheets, which is read in many pieces, with an awk program.
+expect_refused() {
+  awk -F, -v OFS=, "$1" filled > damaged
+  expect_exit 2 "$PROGRAM" rank study damaged
+  expect_text err "$2"
+  [ ! -s out ]
+}
+
+expect_refused '$2 != 40000' 'trial 40000 is missing'
+expect_refused '$2 == 65536 { again = $0 } 1; END { print again }' 'trial 65536 is already on line'
+expect_refused '$2 == 50000 { $42 = ($42 == "low" ? "high" : "low") } 1' \
+  "S40 isn't at the level that was planned for trial 50000"
+
 # 256 trials hold all the pairs of 17 settings and not of 18, but showing that takes too long.
 study 256 18 18 > hard
 expect_exit 4 "$PROGRAM" plan hard
