@@ -80,7 +80,6 @@ pub proof fn counts_of_an_assignment(study: Study, partners: [List<Size>], masks
   if study.trials >= 4 {
     all_masks_cancel(study.trials)
     pairs_cancel_settings(study.pairs, masks)
-    prove every mask in even { taken.has(mask) }
     few_masks_never_cancel(even, unused, study.trials)
   }
 }

@@ -119,10 +119,6 @@ pub inline fn Board.place(
 
   var short: Lanes = 0
   for block in 0..blocks {
-    invariant every done in 0..block {
-      lanes.is_without_xored(next.open[done], @open[done], clashes[done], mask)
-    }
-
     invariant every lane in 0..32 {
       has_bit32(short, lane) == (lane < 16 * block and is_short(next.open[lane / 16], lane, roster))
     }

@@ -50,9 +50,6 @@ pub fn Design.new(take study: Study, take masks: List<Mask>) -> Design {
   var important = Map<Mask, Effect>()
   spec wanted = important_masks(study.pairs, masks)
   for i, mask in masks {
-    invariant are_apart(wanted[..i], study.trials)
-    invariant every other: Mask { important.has(other) == wanted[..i].has(other) }
-
     proof one_more_apart(wanted, i, study.trials)
     reserve(edit important, mask, :setting(i))
   }

@@ -60,7 +60,6 @@ pub inline fn add_xored<planes>(edit sets: Sets<planes>, other: Sets<planes>, of
   }
 
   for plane in 0..planes {
-    invariant every later in plane..planes { sets[later] == (old sets)[later] }
     invariant every done in 0..plane {
       every k in 0..16 {
         sets[done][k]
@@ -265,8 +264,6 @@ pub inline fn LaneSet.least_from(self, start: u8) -> SmallMask {
     high: (second >> shift) | ((first <<% 1) <<% (63 - shift)),
   }
 
-  proof shift_joins_words(first, second, shift)
-  proof shift_joins_words(second, first, shift)
   prove if start & 64 == 0 {
     (first, second) == (@low, @high)
   } else {

@@ -73,6 +73,7 @@ simd fn LevelRecord.cancel(self, number: Trial, edit lows: [u64]) -> Trial {
 
   var rest = number
   while rest != 0 and @basis[rest.bit_width() - 1] is some(known) {
+    // XORing in the basis neither hides a departure nor makes one.
     invariant are_alike(@basis, rest, lows, number, old lows)
 
     spec before = lows

@@ -46,9 +46,6 @@ pub fn Levels.new(columns: [Column]) -> Levels {
   var fours = List<[Snippet; 16]>()
   for i in 0..columns.size.ceil_div(4) {
     invariant fours.size == i
-    invariant every at, four in fours {
-      every k in 0..16 { four[k].text() == combined(columns, 4 * at, 4, k) }
-    }
 
     fours.push(combine_four(columns, 4 * i))
   }
@@ -61,8 +58,6 @@ fn combine_four(columns: [Column], start: Size) -> [Snippet; 16] {
 
   var four = [Snippet(""); 16], text = List<u8>()
   for combination in 0..16 {
-    invariant every k in 0..combination { four[k].text() == combined(columns, start, 4, k) }
-
     text.clear()
     for i in 0..4 {
       invariant text == combined(columns, start, i, combination)

@@ -24,15 +24,7 @@ pub inline fn MaskSet.keep_xored(edit self, other: MaskSet<words>, offset: Mask)
     xored_word_has(other, mask, offset, (old @bits))
   }
 
-  for i in 0..words {
-    invariant every done in 0..i {
-      @bits[done] == (old @bits)[done] & other.xored_word(done, offset)
-    }
-
-    invariant every later in i..words { @bits[later] == (old @bits)[later] }
-
-    @bits[i] &= other.xored_word(i, offset)
-  }
+  for i in 0..words { @bits[i] &= other.xored_word(i, offset) }
 }
 
 // Removes each mask whose XOR with `offset` is in `other`.
@@ -72,15 +64,9 @@ proof fn xored_word_has<words>(set: MaskSet<words>, mask: Mask, offset: Mask, ke
   claim has_bit(kept[at] & set.xored_word(at, offset), mask & 63)
     == (has_bit(kept[at], mask & 63) and set.has(mask ^ offset))
 
-  (bit, moved) = (Int(mask & 63), set.xored_word(at, offset))
+  bit = Int(mask & 63)
   prove Int((mask ^ offset) >> 6) == at ^ Int(offset >> 6) by bits
   prove Int((mask ^ offset) & 63) == bit ^ Int(offset & 63) by bits
-  prove has_bit(moved, bit) == set.has(mask ^ offset)
-  bit_of_both(kept[at], moved, bit)
-}
-
-proof fn bit_of_both(a: u64, b: u64, at: Int) {
-  claim has_bit(a & b, at) == (has_bit(a, at) and has_bit(b, at)) by bits
 }
 
 // Moves each bit to its position XOR `offset`, which tests 64 masks at once.

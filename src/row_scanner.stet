@@ -44,9 +44,6 @@ pub fn RowScanner.new(column_count: Size, settings: [Setting], positions: [Size]
 
   var columns = List.filled(column_count, Column {})
   for i, setting in settings {
-    invariant every at, column in columns { is_column_of(column, at, settings, positions) }
-    invariant every done in 0..i { positions[done] < column_count }
-
     columns[positions[i]] = Column {
       low: pattern_of(setting.low),
       high: pattern_of(setting.high),
@@ -122,9 +119,9 @@ pub simd fn RowScanner.scan(edit self, row: [u8], edit lows: [u64]) -> Bool {
   @other_cells.clear()
   @is_low.fill(0)
 
-  prove is_padded(@padded_row, row)
   var at: Size = 0
   for position, column in @columns {
+    // `at` is where this column's cell begins, whichever way the last one was passed.
     invariant is_after_cells(row, position, at)
     invariant every other in @other_cells { other.column < position and is_cell_of(row, other) }
     invariant every done in 0..position { @positions.has(done) or has_column(@other_cells, done) }
@@ -155,7 +152,6 @@ pub simd fn RowScanner.scan(edit self, row: [u8], edit lows: [u64]) -> Bool {
     }
   }
 
-  proof next_cell(row, @columns.size, at)
   for i, edit word in lows {
     invariant every k in 0..64 * i { level_record.is_low(lows, k) == (@is_low[k] != 0) }
 

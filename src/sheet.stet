@@ -36,8 +36,6 @@ pub fn write_blank_sheet<E>(design: Design, seed: Int, write: fn([u8]) fails E) 
   highs = row_of(edit writer, ["1", "1"], settings, i => settings[i].high)
   levels = plain_levels(design, lows, highs)
   for run, trial in order {
-    invariant add_row.calls.size == run
-
     add_row(design, run, trial, levels, edit writer, edit out)
     out.end_line(write)
   }
@@ -49,7 +47,6 @@ fn run_order(design: Design, seed: Int) -> List<Trial> {
   claim is_permutation(result, first_trials(design.study.trials))
 
   var order = List.filled_by(design.study.trials, trial => u16(trial)), rng = random.new(seed)
-  prove order == first_trials(design.study.trials)
   rng.shuffle(edit order)
   order
 }

@@ -39,10 +39,11 @@ pub simd fn transform(edit values: [Int]) {
 
   while half < values.size {
     invariant 1 <= half <= values.size and half.is_power_of_two()
+
+    // Each block of `half` values has been transformed.
     invariant every i, value in values { value == after_passes(old values, half, i) }
 
     for start in 0..values.size by 2 * half {
-      invariant (start & (2 * half - 1)) == 0
       invariant every i in 0..start { values[i] == after_passes(old values, 2 * half, i) }
       invariant every i in start..values.size { values[i] == after_passes(old values, half, i) }
 

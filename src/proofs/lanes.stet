@@ -130,8 +130,6 @@ pub proof fn rows_remove_each_mask<planes>(
     }
   } by {
     planes_move_each_mask(other, lane, mask, offset)
-    moved = xored_word(other[xored_plane<planes>(mask / 32, offset)][lane], offset & 31)
-    bit_of_both(before[mask / 32][lane], moved, mask % 32)
   }
 }
 
@@ -164,25 +162,6 @@ proof fn rotation_keeps_least(word: u64, start: u8) {
   } by bits
 
   prove word == 0 or word.rotate_right(start) != 0 by bits
-  has_its_least(word.rotate_right(start))
-}
-
-proof fn has_its_least(word: u64) {
-  claim word == 0 or has_bit(word, word.trailing_zeros()) by bits
-}
-
-proof fn shift_joins_words(a: u64, b: u64, shift: u8) {
-  require shift < 64
-
-  spec joined = (a >> shift) | ((b <<% 1) <<% (63 - shift))
-  claim every k in 0..64 {
-    has_bit(joined, k)
-      == if k + Int(shift) < 64 {
-        has_bit(a, k + Int(shift))
-      } else {
-        has_bit(b, k + Int(shift) - 64)
-      }
-  } by bits
 }
 
 proof fn byte_stays_in_lane(at: Int, step: Int) {
@@ -205,7 +184,6 @@ proof fn planes_move_each_mask<planes>(
 
   source = (mask ^ Int(offset)) % (32 * planes)
   prove source / 32 == xored_plane<planes>(mask / 32, offset) by bits
-  prove source % 32 == (mask % 32) ^ Int(offset & 31) by bits
   word_moves_each_bit(sets[source / 32][lane], offset & 31)
 }
 

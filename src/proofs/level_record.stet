@@ -38,18 +38,11 @@ proof fn xor_keeps_following(number: Trial, before: [u64], known: Combination, a
     }
   } by {
     level_in_xor_of_trials(mask, number, known.number)
-    if setting / 64 < after.size {
-      bit_of_xor(before[setting / 64], known.lows[setting / 64], setting % 64)
-    }
   }
 }
 
 proof fn level_in_xor_of_trials(mask: Mask, a: Trial, b: Trial) {
   claim is_high(mask, a ^ b) == (is_high(mask, a) == is_high(mask, b)) by bits
-}
-
-proof fn bit_of_xor(a: u64, b: u64, at: Int) {
-  claim has_bit(a ^ b, at) == (has_bit(a, at) != has_bit(b, at)) by bits
 }
 
 // Every mask is high in trial 0.

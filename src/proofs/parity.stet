@@ -29,14 +29,6 @@ spec fn xor_of(masks: [Mask]) -> Mask {
 proof fn few_masks_never_cancel(a: [Mask], b: [Mask], trials: Int) {
   require are_apart(a, trials), are_apart(b, trials), every mask in a { not b.has(mask) }
   claim if 1 <= a.size + b.size <= 2 { xor_of(a) != xor_of(b) }
-
-  xor_of_few(a)
-  xor_of_few(b)
-}
-
-proof fn xor_of_few(masks: [Mask]) {
-  claim if masks.size == 1 { xor_of(masks) == masks[0] }
-  claim if masks.size == 2 { xor_of(masks) == masks[0] ^ masks[1] }
 }
 
 proof fn uncanceled_are_counted(study: Study, partners: [List<Size>], masks: [Mask], count: Int) {
@@ -111,7 +103,6 @@ proof fn all_masks_cancel(end: Int) {
     all_are_spare(end - 2)
     all_are_spare(end - 1)
     all_are_spare(end)
-    prove u16(end - 4) ^ u16(end - 3) ^ u16(end - 2) ^ u16(end - 1) == 0 by bits
   }
 }
 
@@ -122,14 +113,10 @@ proof fn pairs_cancel_settings(pairs: [Pair], masks: [Mask]) {
 
   if pairs.last() is some(last) {
     earlier = pairs[..pairs.size - 1]
-    prove pairs == earlier + [last]
-    prove important_masks(pairs, masks)
-      == important_masks(earlier, masks) + [mask_of_pair(last, masks)]
     pairs_cancel_settings(earlier, masks)
     one_more_pair(earlier, last, masks, masks.size)
   } else {
     prove every count in 0..=masks.size { uncanceled(pairs, masks, count) == masks[..count] }
-    prove important_masks(pairs, masks) == uncanceled(pairs, masks, masks.size)
   }
 }
 
@@ -146,7 +133,6 @@ proof fn one_more_pair(pairs: [Pair], pair: Pair, masks: [Mask], count: Int) {
     one_more_setting(pairs + [pair], masks, last)
     (is_in_pair, before) =
       (pair.first == last or pair.second == last, mask_of_pair(pair, masks[..last]))
-    prove partner_count(pairs + [pair], last) == partner_count(pairs, last) + Int(is_in_pair)
     prove mask_of_pair(pair, masks[..count])
       == if is_in_pair { before ^ masks[last] } else { before }
     xor_in_any_order(xor_of(uncanceled(pairs, masks, last)), before, masks[last])

@@ -60,9 +60,7 @@ proof fn match_is_a_cell(row: [u8], padded: [u8], at: Int, pattern: Pattern, lev
     and row[at..at + level.size] == level
 
   word = padded.load_le64(at)
-  loaded_word_has_bytes(padded, at)
   full_bytes_count(word, pattern.bits)
-  prove every k, byte in level + [','] { padded[at + k] == byte }
   prove padded[at + level.size] == ','
   prove at + level.size <= row.size
   prove row[at..at + level.size] == level

@@ -22,17 +22,7 @@ proof fn first_three_passes(values: [Int], start: Int, after: [Int]) {
       and after[start + 4 + k] == of_four(values, start, k) - of_four(values, start + 4, k)
   }
 
-  claim every i in start..start + 8 { after[i] == after_passes(values, 8, i) } by {
-    halves_of_block(start, 4, i)
-    k = if i < start + 4 { i - start } else { i - start - 4 }
-    first_two_passes(values, start, k)
-    first_two_passes(values, start + 4, k)
-  }
-}
-
-proof fn first_two_passes(values: [Int], start: Int, k: Int) {
-  require 0 <= start, start + 4 <= values.size <= max_trials, start % 4 == 0, 0 <= k < 4
-  claim after_passes(values, 4, start + k) == of_four(values, start, k) by { cases k }
+  claim every i in start..start + 8 { after[i] == after_passes(values, 8, i) }
 }
 
 // Item k of the transform of the four values from `start`.
