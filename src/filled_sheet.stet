@@ -250,6 +250,9 @@ pub fn SheetReader.finish(edit self) -> Experiment {
     every setting, mask in result.design.masks { all_follow(@levels.added, setting, mask) }
   }
 
+  // The results are handed on as they were taken.
+  claim if succeeds and (old @unread).is_empty() { identical(result.results, old @results) }
+
   if not @unread.is_empty() { @read_unread() }
   columns = @columns else fail BadSheet { message: "it's empty" }
   if @lines.find(0) is some(trial) { fail BadSheet { message: "trial {trial + 1} is missing" } }

@@ -230,3 +230,13 @@ test "refuses a missing, repeated or altered trial, however wide the sheet is" (
     :altered | :renumbered => "isn't at the level that was planned"
   })
 }
+
+// Reading it as CSV would hide a shortcut that refused every row.
+test "the shortcut takes a plain row, and leaves a repeat of it" {
+  study = study_of(2, 1)
+  var reader = SheetReader(study)
+  reader.add("trial,A,result\n")
+  expect reader.add_plain_row("2,low,5")
+  expect not reader.add_plain_row("2,low,6")
+  expect reader.results == [0.0, 5.0]
+}
