@@ -5,6 +5,9 @@
   the pairs that the members suspect.
 - SPEC.md speaks of twelve settings in 32 trials. Other sizes work too. A mask has 16 bits, so the
   number of trials is a power of two from 2 to 65,536.
+- What counts as "altered" in rule 7? `rank` takes the masks from the sheet, so it accepts a whole
+  column that was rewritten to follow another mask, if the important effects stay apart. Refusing
+  that would mean planning again, with the same `--effort`.
 
 ## Rules that must always hold
 1. Each setting is high in exactly half of the trials.
