@@ -60,6 +60,11 @@ test "a mistake is reported with its line" {
   expect refusal("trials 8\nsetting A\n{line}") == "line 3: {message}"
 }
 
+test "a comment that ends in a lone CR doesn't hide the pair after it" {
+  expect refusal("trials 8\nsetting A\nsetting B\n# Sato's worry\rpair A * B\n")
+    == "line 4: a line has to end in LF or CR LF"
+}
+
 test "no text makes the parser panic" (text: Text) {
   _ = refusal("trials 8\nsetting A\n{each("", "setting ", "pair A*")}{text}")
 }
