@@ -65,6 +65,32 @@ test "a comment that ends in a lone CR doesn't hide the pair after it" {
     == "line 4: a line has to end in LF or CR LF"
 }
 
+// All that Unicode says must end a line, and so all that an editor may show as doing so.
+table LineEnd         | text: Str {
+  lf                  | "\n"
+  cr_lf               | "\r\n"
+  cr                  | "\r"
+  vertical_tab        | "\u{b}"
+  form_feed           | "\u{c}"
+  next_line           | "\u{85}"
+  line_separator      | "\u{2028}"
+  paragraph_separator | "\u{2029}"
+}
+
+test "every line that an editor shows is read, or else the study is refused" {
+  lines: [Str; 5] = ["", "# Why?", "# لماذا؟\u{200f}", "setting C", "pair A * B"]
+  (first, end, second) = (each(lines), each(LineEnd.all), each(lines[..3]))
+  third = each("setting D", "pair B * A")
+  start = "trials 8\nsetting A\nsetting B\n"
+  shown = Study.parse("{start}{first}\n{second}\n{third}")
+  study = Study.parse("{start}{first}{end.text}{second}{end.text}{third}") catch _ {
+    expect end != :lf and end != :cr_lf
+    return
+  }
+
+  expect study == shown
+}
+
 test "no text makes the parser panic" (text: Text) {
   _ = refusal("trials 8\nsetting A\n{each("", "setting ", "pair A*")}{text}")
 }
