@@ -26,6 +26,7 @@
 - With more trials than combinations of settings, each combination is run equally often.
 - Names and levels match whatever their case. A name can't have `|`, `*` or `×`, or be `run`, `trial`
   or `result`. A pair can be written with `×`, and full-width spaces, `｜` and `＊` are accepted.
+- A study's lines end in LF or CR LF. Any other line break inside one is refused, even in a comment.
 - A pair that's named twice counts once.
 - The sheet puts a `'` before a level that a spreadsheet might change or run, and starts with a
   byte-order mark unless it's all ASCII.

@@ -75,7 +75,13 @@ type Draft {
 
 fn mistake(line: Int, message: Str) -> BadStudy { BadStudy { message: "line {line}: {message}" } }
 
+// An editor may start a new line at these, so what follows one can't be taken for a comment.
+fn is_line_break(c: Char) -> Bool {
+  c is '\r' | '\u{b}' | '\u{c}' | '\u{85}' | '\u{2028}' | '\u{2029}'
+}
+
 fn Draft.add_line(edit self, text: Str, line: Int) {
+  if text.chars.any(is_line_break) { fail mistake(line, "a line has to end in LF or CR LF") }
   if text.is_empty() or text.starts_with("#") { return }
 
   // Japanese keyboards type the full-width forms of the separators.
