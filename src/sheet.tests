@@ -63,6 +63,18 @@ test "a number is only marked if a spreadsheet would change it" {
   expect csv.rows(sheet, ',')[1..].map(row => row[2]).sorted().join(" ") == cells
 }
 
+test "a date, a time or a number with an exponent is marked, in a level or a name" {
+  (setting, cell) = each(
+    ("Lot | MAR12 | new", "'MAR12"),
+    ("Lot | 1月2日 | new", "'1月2日"),
+    ("Shift | 8 am | late", "'8 am"),
+    ("Vacuum | 1e-7 | 0.5", "'1e-7"),
+    ("3-4 | 1 | 2", "'3-4"),
+  )
+  sheet = blank_sheet(Design(Study.parse("trials 2\nsetting {setting}"), [1]), 1)
+  expect csv.rows(sheet, ',').map(row => row[2]).has(cell)
+}
+
 test "matches the reference, whatever the levels are" (words: List<List<Piece>>, seed: Int) {
   var text = "trials 64\n", rng = random.new(seed)
   for i in 0..rng.between(1, 40) {
