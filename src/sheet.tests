@@ -71,8 +71,47 @@ test "a date, a time or a number with an exponent is marked, in a level or a nam
     ("Vacuum | 1e-7 | 0.5", "'1e-7"),
     ("3-4 | 1 | 2", "'3-4"),
   )
-  sheet = blank_sheet(Design(Study.parse("trials 2\nsetting {setting}"), [1]), 1)
-  expect csv.rows(sheet, ',').map(row => row[2]).has(cell)
+  expect printed_cells([setting]).has(cell)
+}
+
+// What a spreadsheet does with a cell depends on which of these it is.
+type Converted = padded | exponent | too_long | numeric_date | named_month | japanese_date | time
+
+fn converted_cell(kind: Converted, edit rng: random.Rng) -> Text {
+  (a, b) = (rng.between(1, 12), rng.between(1, 28))
+  months = "JAN Feb march Apr May JUNE Jul August Sept oct Nov December".split(' ').list()
+  month = months[rng.below(12)]
+  spellings: List<Text> = match kind {
+    :padded => ["0{a}", "{a}.{b}0", "+{a}", "-0"]
+    :exponent => ["{a % 9 + 1}e-{b}", "{a % 9 + 1}e+{b}", "-1.5e-{b}", "{a}E{b}"]
+    :too_long => ["{a}00000000001", "0.{b}000000001"]
+    :numeric_date => ["{a}-{b}", "{a}/{b}", "2027-{a}-{b}"]
+    :named_month => ["{month}{b}", "{month} {b}", "{b} {month}", "{b}-{month}-27"]
+    :japanese_date => ["{a}月{b}日", "2027年{a}月"]
+    :time => ["{a}:30", "{a} am", "{a}:30 PM", "{a}時", "{a}時{b}分"]
+  }
+
+  rng.choice(spellings) else panic("each kind has some")
+}
+
+// Returns the name and the two levels, as the sheet has them.
+fn printed_cells(words: [Text]) -> List<Text> {
+  sheet = blank_sheet(Design(Study.parse("trials 2\nsetting {words.join(" | ")}"), [1]), 1)
+  csv.rows(sheet, ',').map(row => row[2])
+}
+
+test "what a spreadsheet would convert is marked, whatever is in its column" (seed: u32) {
+  var rng = random.new(seed)
+  var words: List<Text> = ["Gap", each("-40", "thin"), "77.5"]
+  cell = converted_cell(each(Converted.all), edit rng)
+  words[each(0..3)] = cell
+  expect printed_cells(words).has("'{cell}")
+}
+
+test "a word, or an amount with its unit, has no mark" {
+  var words: List<Text> = ["Gap", "thin", "77"]
+  words[each(0..3)] = each("220 °C", "5 mm", "3 amps", "Mark 2", "May", "2時間", "3か月", "10分")
+  expect printed_cells(words).sorted() == words.sorted()
 }
 
 test "matches the reference, whatever the levels are" (words: List<List<Piece>>, seed: Int) {
