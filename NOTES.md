@@ -28,8 +28,9 @@
   or `result`. A pair can be written with `×`, and full-width spaces, `｜` and `＊` are accepted.
 - A study's lines end in LF or CR LF. Any other line break inside one is refused, even in a comment.
 - A pair that's named twice counts once.
-- The sheet puts a `'` before a level that a spreadsheet might change or run, and starts with a
-  byte-order mark unless it's all ASCII.
+- The sheet puts a `'` before a name or a level that a spreadsheet might run, or change as a number
+  or as an English or Japanese date or time, such as `007`, `MAR12` or `8 am`. It can't mark one
+  whose digits are full-width. It starts with a byte-order mark unless it's all ASCII.
 - `rank` takes the masks from the sheet's `trial` column and levels, and doesn't search again. Rows
   and columns can be in any order.
 - `rank` ignores extra columns, but refuses one whose two values follow a mask, as a setting's do.

@@ -3,7 +3,7 @@ import csv
 import random
 import ./design { Design }
 import ./masks { is_high }
-import ./study { Setting, result_column, run_column, trial_column }
+import ./study { result_column, run_column, trial_column }
 
 // Returns the sheet with its results left blank. The sheet counts runs and trials from 1.
 pub fn blank_sheet(design: Design, seed: Int) -> Text {
@@ -11,14 +11,21 @@ pub fn blank_sheet(design: Design, seed: Int) -> Text {
   var order = List.filled_by(design.study.trials, trial => u16(trial)), rng = random.new(seed)
   rng.shuffle(edit order)
 
-  var formats: List<csv.ColumnFormat> = [:general, :general]
-  for setting in settings { formats.push(column_format(setting)) }
-  var writer = csv.Writer.for_people(',', formats, line_ending: :lf)
-  writer.write_cell(run_column)
-  writer.write_cell(trial_column)
-  for setting in settings { writer.write_cell(setting.name) }
-  writer.write_cell(result_column)
-  writer.end_row()
+  var names: List<csv.ColumnFormat> = [:general, :general]
+  var levels: List<csv.ColumnFormat> = [:general, :general]
+  for setting in settings {
+    names.push(column_format([setting.name]))
+    levels.push(column_format([setting.low, setting.high]))
+  }
+
+  var heading = csv.Writer.for_people(',', names, line_ending: :lf)
+  heading.write_cell(run_column)
+  heading.write_cell(trial_column)
+  for setting in settings { heading.write_cell(setting.name) }
+  heading.write_cell(result_column)
+  heading.end_row()
+
+  var writer = csv.Writer.for_people(',', levels, line_ending: :lf)
   for run, trial in order {
     writer.write_cell("{run + 1}")
     writer.write_cell("{Int(trial) + 1}")
@@ -31,18 +38,31 @@ pub fn blank_sheet(design: Design, seed: Int) -> Text {
   }
 
   // Excel only reads a file as UTF-8 if it starts with a byte-order mark.
-  text = writer.take_text()
+  text = heading.take_text() + writer.take_text()
   if text.is_ascii() { text } else { "\u{feff}{text}" }
 }
 
 // :words puts a ' before a cell that a spreadsheet might change, as it would turn 3-4 into a date.
-// That would only clutter a column of plain numbers.
-fn column_format(setting: Setting) -> csv.ColumnFormat {
-  is_plain = is_plain_number(setting.low) and is_plain_number(setting.high)
-  if is_plain and setting.name.to_float() is none { :general } else { :words }
+// That would only clutter a column of plain numbers. Only :codes marks a date such as MAR12.
+fn column_format(cells: [Str]) -> csv.ColumnFormat {
+  if cells.any(is_date) { :codes } else if cells.all(is_plain_number) { :general } else { :words }
 }
 
-// Excel keeps at most 11 characters of a number, and drops its needless zeros.
+// Excel keeps at most 11 characters of a number, drops its needless zeros and rewrites an exponent.
 fn is_plain_number(text: Str) -> Bool {
-  text.size <= 11 and text.to_float() is some(number) and "{number}" == text
+  text.size <= 11 and not text.has('e') and text.to_float() is some(number) and "{number}" == text
 }
+
+fn is_date(text: Str) -> Bool {
+  var dates: List<Text> = ["am", "pm", "月", "時"]
+  for month in months.words() {
+    for size in 3..=month.size { dates.push(month[..size]) }
+  }
+
+  words =
+    text.lower_ascii().chars.map(c => if c is 'a'..='z' or Int(c) > 127 { "{c}" } else { " " })
+  text.chars.any(c => c is '0'..='9') and words.join("").words().any(word => dates.has(word))
+}
+
+const months: Str =
+  "january february march april may june july august september october november december"

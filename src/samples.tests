@@ -70,6 +70,7 @@ pub table Piece | text: Str {
   zero          | "0"
   letter        | "a"
   kanji         | "高"
+  month         | "Mar"
 }
 
 pub fn blank_sheet(design: Design, seed: Int) -> Text {

@@ -7,6 +7,7 @@ import ./design {
 import ./levels { Column, Levels, cells_of }
 import ./masks { Trial, combinations_are_counted, first_trials, highs_are_counted, is_high }
 import ./output { Output }
+import ./spreadsheet
 import ./study { Pair, Setting, result_column, run_column, trial_column }
 
 // Writes the sheet with its results left blank. The sheet counts runs and trials from 1.
@@ -24,14 +25,14 @@ pub fn write_blank_sheet<E>(design: Design, seed: Int, write: fn([u8]) fails E) 
   var out = Output()
   if not settings.all(setting => is_ascii(setting)) { out.add("\u{feff}") }
 
-  var formats: List<csv.ColumnFormat> = [:general, :general]
-  for setting in settings { formats.push(column_format(setting)) }
-  var writer = csv.Writer.for_people(',', formats, line_ending: :lf)
+  var heading = writer_for(settings.map(setting => spreadsheet.format_for([setting.name])))
   out.add(
-    row_of(edit writer, [run_column, trial_column], settings, i => settings[i].name, result_column)
+    row_of(edit heading, [run_column, trial_column], settings, i => settings[i].name, result_column)
   )
   out.end_line(write)
 
+  var writer =
+    writer_for(settings.map(setting => spreadsheet.format_for([setting.low, setting.high])))
   lows = row_of(edit writer, ["1", "1"], settings, i => settings[i].low)
   highs = row_of(edit writer, ["1", "1"], settings, i => settings[i].high)
   levels = plain_levels(design, lows, highs)
@@ -146,6 +147,11 @@ fn is_ascii(setting: Setting) -> Bool {
   setting.name.is_ascii() and setting.low.is_ascii() and setting.high.is_ascii()
 }
 
+// Takes the format of each setting's column.
+fn writer_for(formats: [csv.ColumnFormat]) -> csv.Writer {
+  csv.Writer.for_people(',', [csv.ColumnFormat.general, :general] + formats, line_ending: :lf)
+}
+
 // Returns a row without its line ending.
 fn row_of(
   edit writer: csv.Writer,
@@ -200,16 +206,4 @@ spec fn is_column_of(design: Design, at: Int, column: Column) -> Bool {
   design.masks.get(at) == column.mask
     and spells(column.low, setting.low)
     and spells(column.high, setting.high)
-}
-
-// :words puts a ' before a cell that a spreadsheet might change, as it would turn 3-4 into a date.
-// That would only clutter a column of plain numbers.
-fn column_format(setting: Setting) -> csv.ColumnFormat {
-  is_plain = is_plain_number(setting.low) and is_plain_number(setting.high)
-  if is_plain and setting.name.to_float() is none { :general } else { :words }
-}
-
-// Excel keeps at most 11 characters of a number, and drops its needless zeros.
-fn is_plain_number(text: Str) -> Bool {
-  text.size <= 11 and text.to_float() is some(number) and "{number}" == text
 }
