@@ -50,6 +50,9 @@ pub type Searcher { problem: read Problem, goal: Goal, method: Method }
 type Method = ruled_out | sets | lanes(LaneSearch)
 
 pub fn Searcher.new(problem: Problem, goal: Goal) -> Searcher {
+  // With no higher goal, the search is only skipped if counting has ruled the study out.
+  claim if goal == :nothing_more { (result.method is :ruled_out) == problem.is_ruled_out }
+
   // One setting's pairs all have different masks, and these goals let no setting have any of them.
   is_crowded = goal != :nothing_more and 2 * problem.partners.size > problem.trials
   method: Method = if problem.is_ruled_out or is_crowded {
