@@ -240,6 +240,9 @@ fn SheetReader.add_trial(
 }
 
 pub fn SheetReader.finish(edit self) -> Experiment {
+  // The masks are checked against the whole study, with all of its suspected pairs.
+  claim if succeeds { result.design.study == @study }
+
   // Of the rows that were read, no trial is missing or repeated, and no level departs from the
   // design.
   claim if succeeds {
