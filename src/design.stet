@@ -99,9 +99,14 @@ pub fn Design.pairs_with(self, mask: Mask) -> List<Pair> {
     }
   }
 
+  claim every j, later in result {
+    every i in 0..j { result[i].first < later.first }
+  }
+
   // XOR undoes itself, so each setting has only one possible partner.
   var pairs = List<Pair>()
   for first, own in @masks {
+    invariant every pair in pairs { pair.first < first }
     invariant every a in 0..first {
       every b in a + 1..@masks.size {
         if (@masks[a] ^ @masks[b]) == mask { pairs.has(Pair { first: a, second: b }) }
@@ -128,13 +133,26 @@ pub fn Design.effects_with(self, mask: Mask) -> List<Effect> {
     if @has_effect(effect) and @mask_of(effect) == mask { result.has(effect) }
   }
 
+  // No effect is listed twice. The ranking calls the first one suspected, if any is.
+  claim every j, later in result {
+    every i in 0..j { result[i] != later }
+  }
+
+  claim every i, effect in result {
+    if @is_important(effect) { i == 0 }
+  }
+
   var effects = List<Effect>()
   important = @important_effect(mask)
   if important is some(effect) { effects.push(effect) }
   pairs = @pairs_with(mask)
   for at, pair in pairs {
     invariant every done in pairs[..at] { effects.has(:pair(done)) }
-    invariant if important is some(effect) { effects.has(effect) }
+    invariant if important is some(effect) { effects.first() == effect }
+    invariant every i, effect in effects {
+      (i == 0 and important == effect)
+        or (important != effect and effect is :pair(done) and pairs[..at].has(done))
+    }
 
     if important != Effect.pair(pair) { effects.push(:pair(pair)) }
   }
