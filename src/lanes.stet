@@ -271,7 +271,6 @@ pub inline fn LaneSet.least_from(self, start: u8) -> SmallMask {
   }
 
   prove every k: SmallMask { rotated.has(k) == @has((start +% k) & 127) }
-  prove @is_empty() or @has(@least())
   prove @is_empty() or rotated.has((@least() -% start) & 127)
   (start +% rotated.least()) & 127
 }

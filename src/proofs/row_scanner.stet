@@ -62,7 +62,6 @@ proof fn match_is_a_cell(row: [u8], padded: [u8], at: Int, pattern: Pattern, lev
   word = padded.load_le64(at)
   full_bytes_count(word, pattern.bits)
   prove padded[at + level.size] == ','
-  prove at + level.size <= row.size
   prove row[at..at + level.size] == level
 }
 
