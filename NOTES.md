@@ -6,8 +6,18 @@
 - SPEC.md speaks of twelve settings in 32 trials. Other sizes work too. A mask has 16 bits, so the
   number of trials is a power of two from 2 to 65,536.
 - What counts as "altered" in rule 7? `rank` takes the masks from the sheet, so it accepts a whole
-  column that was rewritten to follow another mask, if the important effects stay apart. Refusing
-  that would mean planning again, with the same `--effort`.
+  column that was rewritten to follow another mask, if the important effects stay apart. If the
+  headings of two low/high settings are swapped, it credits each with the other's effect, with no
+  warning. Refusing that would mean planning again, with the same `--effort`, and would also refuse
+  a sheet whose study has had a pair added since. A check code on the sheet would avoid both.
+- Should `rank` refuse a sheet whose last line has no ending? It accepts one, as some programs save
+  them that way. So in a file that was cut off inside its last result, 1.70 can be read as 1.
+- Should an extra column that follows a mask be a warning, in place of a refusal? The rule catches a
+  setting that was dropped from the study, unless one of its cells is blank or mistyped. But a note
+  of Monday for the first half of the runs and Tuesday for the rest can follow a mask by chance. With
+  8 trials, one such sheet in five is refused until that column is deleted.
+- Should every level with a digit get a `'`? That would keep a spreadsheet from changing dates in any
+  language, but it would show `'220 °C`. Only the kinds that are listed below get one.
 
 ## Rules that must always hold
 1. Each setting is high in exactly half of the trials.
@@ -20,8 +30,8 @@
 7. A run sheet with a missing, repeated or altered trial is refused, and never ranked.
 
 ## Other rules
-- Among valid assignments, the planner prefers fewer settings that share with a pair, then fewer pairs
-  that share with a suspected one, then fewer that share at all. It may miss the very best.
+- Among valid assignments, the planner prefers fewer cases of a setting sharing with a pair, then of a
+  pair sharing with a suspected one, then of any two pairs sharing. It may miss the very best.
 - The masks depend only on the study. `--seed` changes just the order of the runs.
 - With more trials than combinations of settings, each combination is run equally often.
 - Names and levels match whatever their case. A name can't have `|`, `*` or `×`, or be `run`, `trial`

@@ -9,7 +9,8 @@ import ./study { Pair, Study }
 
 pub type NoPlan = impossible | gave_up
 
-// Each unit of effort allows up to a second or two of searching.
+// Each unit of effort allows a second or two of searching. The search only stops at a dead end, so
+// a huge study can take much longer.
 pub type Effort = Int where 1 <= it <= Int.max_value() / work_per_effort
 
 const work_per_effort = 400_000_000
