@@ -221,3 +221,160 @@ test "a large sheet with a missing, repeated or altered trial is refused" with s
     }
   })
 }
+
+const three_settings: Str = "trials 8\nsetting Heat\nsetting Time\nsetting Rack\n"
+const four_settings: Text = "{three_settings}setting Gate\n"
+
+fn run_rank(study: Str, sheet_text: Str) -> CommandResult {
+  write_file("study", study)
+  write_file("sheet", sheet_text)
+  run_command("rank study sheet")
+}
+
+// A whole ranking, given all that comes before its footnotes.
+fn ranked_as(top: Str) -> CommandResult {
+  stdout = """
+    {top}
+
+    An estimate is the mean result where its effect is high, less the mean where it's low.
+    A pair is high where its two settings are both high or both low.
+    The trials can't tell apart the effects that are joined by "or", as they share a mask.
+    Interactions of three or more settings aren't listed.
+
+    """
+  CommandResult { stdout }
+}
+
+// By chance, it was Monday just where Heat × Rack is low.
+const two_days: Str = """
+  run,trial,Heat,Time,Rack,Gate,result,Day
+  1,7,high,low,low,high,11.8,Monday
+  2,4,low,low,high,high,8.3,Monday
+  3,5,high,high,low,low,11.5,Monday
+  4,2,low,high,high,low,8.1,Monday
+  5,6,low,high,low,high,7.9,Tuesday
+  6,1,high,high,high,high,12.4,Tuesday
+  7,3,high,low,high,low,12.0,Tuesday
+  8,8,low,low,low,low,7.2,Tuesday
+
+  """
+
+const two_days_ranking: Str = """
+  The mean of the 8 results is 9.90.
+  Column "Day" isn't in the study. If it's a setting, add it to see its pairs.
+
+  Rank  Estimate  Size              Mask  Effect
+     1     +4.05  ################  001   Heat
+     2     +0.60  ##                100   Rack
+     3     +0.40  ##                111   Gate
+     4     +0.15  #                 010   Time
+     5     -0.10                    011   Heat × Time
+                                            or Rack × Gate
+     6     -0.05                    101   Heat × Rack
+                                            or Time × Gate
+                                            or column "Day"
+     7     -0.05                    110   Heat × Gate
+                                            or Time × Rack
+  """
+
+fn without_line(text: Str, unwanted: Str) -> Text {
+  text.lines().filter(line => line.trim() != unwanted).join("\n")
+}
+
+test "an extra column of days is named, and listed under a mask that it follows" with scenarios {
+  other_order = """
+    run,trial,Heat,Time,Rack,Gate,result,Day
+    1,5,high,high,low,low,11.5,Monday
+    2,8,low,low,low,low,7.2,Monday
+    3,1,high,high,high,high,12.4,Monday
+    4,3,high,low,high,low,12.0,Monday
+    5,2,low,high,high,low,8.1,Tuesday
+    6,7,high,low,low,high,11.8,Tuesday
+    7,4,low,low,high,high,8.3,Tuesday
+    8,6,low,high,low,high,7.9,Tuesday
+    """
+  with_tool(() => {
+    expect run_rank(four_settings, two_days) == ranked_as(two_days_ranking)
+    expect run_rank(four_settings, other_order)
+      == ranked_as(without_line(two_days_ranking, `or column "Day"`))
+  })
+}
+
+test "an extra column doesn't hide an altered trial" with scenarios {
+  with_tool(() => {
+    expect run_rank(four_settings, two_days.replace("4,2,low", "4,2,high"))
+      == refused(2, "sheet: line 5: Heat isn't at the level that was planned for trial 2")
+  })
+}
+
+test "a dropped setting is named as an extra column, even with a blank cell" with scenarios {
+  filled = """
+    run,trial,Heat,Time,Rack,Gate,result
+    1,5,high,high,low,low,11.5
+    2,8,low,low,low,low,7.2
+    3,1,high,high,high,high,12.4
+    4,3,high,low,high,low,12.0
+    5,2,low,high,high,low,8.1
+    6,7,high,low,low,high,11.8
+    7,4,low,low,high,high,8.3
+    8,6,low,high,low,high,7.9
+
+    """
+  expected = """
+    The mean of the 8 results is 9.90.
+    Column "Gate" isn't in the study. If it's a setting, add it to see its pairs.
+
+    Rank  Estimate  Size              Mask  Effect
+       1     +4.05  ################  001   Heat
+       2     +0.60  ##                100   Rack
+       3     +0.40  ##                111   (noise, or three or more settings)
+                                              or column "Gate"
+       4     +0.15  #                 010   Time
+       5     -0.10                    011   Heat × Time
+       6     -0.05                    101   Heat × Rack
+       7     -0.05                    110   Time × Rack
+    """
+  with_tool(() => {
+    expect run_rank(three_settings, filled.replace("high,12.4", ",12.4"))
+      == ranked_as(without_line(expected, `or column "Gate"`))
+    expect run_rank(three_settings, filled) == ranked_as(expected)
+  })
+}
+
+test "extra columns come in order, by a tidy heading or else by position" with scenarios {
+  filled = """
+    " Work
+    shift ",run,trial,Heat,Time,Rack,Gate,result,Remarks,
+    EARLY,1,5,high,high,low,low,11.5,,b
+    early,2,8,low,low,low,low,7.2,,b
+    EARLY,3,1,high,high,high,high,12.4,,b
+    late,4,3,high,low,high,low,12.0,,a
+    late,5,2,low,high,high,low,8.1,,a
+    late,6,7,high,low,low,high,11.8,,a
+    EARLY,7,4,low,low,high,high,8.3,,b
+    late,8,6,low,high,low,high,7.9,,a
+
+    """
+  expected = """
+    The mean of the 8 results is 9.90.
+    Column "Work shift" isn't in the study. If it's a setting, add it to see its pairs.
+    Column 10 isn't in the study. If it's a setting, add it to see its pairs.
+
+    Rank  Estimate  Size              Mask  Effect
+       1     +4.05  ################  001   Heat
+       2     +0.60  ##                100   Rack
+       3     +0.40  ##                111   Gate
+       4     +0.15  #                 010   Time
+       5     -0.10                    011   Heat × Time (suspected)
+                                              or Rack × Gate
+                                              or column "Work shift"
+                                              or column 10
+       6     -0.05                    101   Heat × Rack
+                                              or Time × Gate
+       7     -0.05                    110   Heat × Gate
+                                              or Time × Rack
+    """
+  with_tool(() => {
+    expect run_rank("{four_settings}pair Heat * Time\n", filled) == ranked_as(expected)
+  })
+}
