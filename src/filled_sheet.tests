@@ -1,18 +1,12 @@
 import random
 import ./reference_filled_sheet
-import ./samples { Piece, blank_sheet, study_of }
+import ./samples { Piece, as_csv, blank_sheet, study_of }
 
 // Returns the design's sheet, with ten times each trial's number as its result.
 fn filled_rows(design: Design, seed: Int = 1) -> List<List<Text>> {
   var rows = csv.rows(blank_sheet(design, seed), ',')
   for edit row in rows[1..] { row[row.size - 1] = "{row[1]}0" }
   rows
-}
-
-fn as_csv(rows: [List<Text>]) -> Text {
-  var writer = csv.Writer.for_programs(',')
-  for row in rows { writer.write_row(row) }
-  writer.take_text()
 }
 
 fn refusal(study: Study, text: Str) -> Text {

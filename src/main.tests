@@ -1,5 +1,8 @@
 // These tests run the real main on a simulated machine.
+import csv
+import random { Rng }
 import server/scenarios { CommandResult, run_command, write_file }
+import ./samples { as_csv, blank_sheet, study_of }
 
 const oven: Str = """
   trials 8
@@ -376,5 +379,108 @@ test "extra columns come in order, by a tidy heading or else by position" with s
     """
   with_tool(() => {
     expect run_rank("{four_settings}pair Heat * Time\n", filled) == ranked_as(expected)
+  })
+}
+
+// A column that someone adds, with a value for each trial. 0 is a blank.
+data AddedColumn { typed_heading: Text, shown_heading: Text, values: List<Int> }
+
+const spellings: [[Str; 3]; 4] = [
+  ["", " ", "\u{3000}"],
+  ["Monday", "MONDAY", " monday "],
+  ["été", "ÉTÉ", "Été\t"],
+  ["Mondya", "mondya\n", "MONDYA"],
+]
+
+// Most of them follow a mask, or nearly do.
+fn random_column(trials: Size, edit rng: Rng) -> AddedColumn {
+  (typed_heading, shown_heading) = rng.choice<(Str, Str)>([
+    ("Day", "Day"),
+    ("Run by", "Run by"),
+    (" Work\r\n\tshift ", "Work shift"),
+    ("\u{3000}作業者\u{2028}\u{a0}名", "作業者 名"),
+    ("5\",\u{1b}[2J\u{202e}x\u{7f}", "5\", [2J x"),
+    ("", ""),
+    (" \u{7}\n", ""),
+  ]) else panic("there are some")
+  (mask, flip, odd_one) = (rng.below(trials), rng.below(2), rng.below(trials))
+  var values = List.filled_by(trials, trial => 1 + ((mask & trial).count_ones() + flip) % 2)
+  match rng.below(8) {
+    0 | 1 => values[odd_one] = rng.below(4)
+    2 => values = values.map(value => value - 1)
+    3 => values = List.filled_by(trials, trial => if trial == odd_one { flip } else { 0 })
+    4 => rng.shuffle(edit values)
+    else => {}
+  }
+
+  AddedColumn { typed_heading, shown_heading, values }
+}
+
+fn AddedColumn.follows(self, mask: Int) -> Bool {
+  var where_high = Set<Int>(), where_low = Set<Int>()
+  for trial, value in @values {
+    if (mask & trial).count_ones() % 2 == 0 { where_high.add(value) } else { where_low.add(value) }
+  }
+
+  not @values.has(0) and where_high.size == 1 and where_low.size == 1 and where_high != where_low
+}
+
+// Takes the ranking of a sheet with no extra columns, and only inserts lines. `added` has an item
+// for each column of the new sheet.
+fn with_column_lines(plain: Str, added: [AddedColumn?]) -> Text {
+  var named = List<(Text, AddedColumn)>()
+  for at, item in added {
+    if item is some(column) and column.values.any(value => value != 0) {
+      heading = column.shown_heading
+      named.push((if heading == "" { "{at + 1}" } else { "\"{heading}\"" }, column))
+    }
+  }
+
+  lines = plain.lines()
+  mask_at = lines[2].find_bytes("Mask") else panic("the third line is the heading")
+  indent = " ".repeat(lines[2].size - "Effect".size + 2)
+  var text = "{lines[0]}\n", mask = 0
+  for (name, _) in named {
+    text.add("Column {name} isn't in the study. If it's a setting, add it to see its pairs.\n")
+  }
+
+  for i in 1..lines.size {
+    text.add("{lines[i]}\n")
+    if not lines[i].starts_with(" ") { continue }  // It isn't a row of the table.
+    if lines[i][mask_at..].cut(' ').0.parse_digits(2) is some(own) { mask = Int(own) }
+    if lines[i + 1].trim().starts_with("or ") { continue }
+    for (name, column) in named {
+      if column.follows(mask) { text.add("{indent}or column {name}\n") }
+    }
+  }
+
+  text
+}
+
+test "any extra columns add just their own lines to a ranking" (seed: u32) with scenarios {
+  var rng = random.new(seed)
+  trials = each(2, 4, 8, 32)
+  masks = rng.sample(List.filled_by(trials - 1, i => u16(i + 1)), rng.between(1, 6))
+  design = Design(study_of(trials, masks.size), masks)
+  study = "trials {trials}\n" + design.study.settings.map(own => "setting {own.name}\n").join("")
+  var rows = csv.rows(blank_sheet(design, seed), ',')
+  for edit row in rows[1..] { row[row.size - 1] = "{rng.below(20)}" }
+  plain = as_csv(rows)
+
+  order = rows[1..].map(row => (row[1].to_int() else panic("it's a trial's number")) - 1)
+  var added: List<AddedColumn?> = rows[0].map(_ => none)
+  for _ in 0..rng.between(1, 8) {
+    (column, at) = (random_column(trials, edit rng), rng.between(0, added.size))
+    rows[0].insert(at, column.typed_heading)
+    for i, trial in order {
+      rows[i + 1].insert(at, spellings[column.values[trial]][rng.below(3)])
+    }
+
+    added.insert(at, column)
+  }
+
+  with_tool(() => {
+    stdout = with_column_lines(run_rank(study, plain).stdout, added)
+    expect run_rank(study, as_csv(rows)) == CommandResult { stdout }
   })
 }

@@ -1,4 +1,5 @@
 // Studies for the tests of several modules, and a slow and obvious check of an assignment.
+import csv
 import random { Rng }
 import ./design { Design }
 import ./masks { Mask, TrialCount }
@@ -77,4 +78,10 @@ pub fn blank_sheet(design: Design, seed: Int) -> Text {
   var bytes = List<u8>()
   sheet.write_blank_sheet(design, seed, piece => bytes.extend(piece))
   bytes.into_text() else panic("a sheet is text")
+}
+
+pub fn as_csv(rows: [List<Text>]) -> Text {
+  var writer = csv.Writer.for_programs(',')
+  for row in rows { writer.write_row(row) }
+  writer.take_text()
 }
