@@ -1,10 +1,8 @@
 # Notes
 
 ## Open questions
-- Should an extra column that follows a mask be a warning, in place of a refusal? The rule catches a
-  setting that was dropped from the study, unless one of its cells is blank or mistyped. But a note
-  of Monday for the first half of the runs and Tuesday for the rest can follow a mask by chance. With
-  8 trials, one such sheet in five is refused until that column is deleted.
+- Should `rank` pass over a row that has nothing but a note, such as "Checked by Sato" below the last
+  run? It's refused like any other row with no trial, and the message gives its line.
 
 ## Rules that must always hold
 1. Each setting is high in exactly half of the trials.
@@ -18,6 +16,9 @@
 7. A run sheet with a missing, repeated or altered trial is refused, and never ranked. `rank`
    describes the trials that the sheet says were run, and there's no check code. So swapped headings,
    or a whole column that follows another valid mask, aren't "altered".
+8. An extra column never changes an estimate, its rank, or the settings and pairs that it lists.
+9. Every extra column with anything in it is named, and is listed under a mask if and only if it
+   follows that mask.
 
 ## Other rules
 - The number of trials is a power of two, from 2 to 65,536.
@@ -36,7 +37,11 @@
 - `rank` takes the masks from the sheet's `trial` column and levels, and doesn't search again. Rows
   and columns can be in any order.
 - `rank` accepts a sheet whose last line has no ending.
-- `rank` ignores extra columns, but refuses one whose two values follow a mask, as a setting's do.
+- Extra columns are named in the sheet's order, and come last in an estimate's list, in that order.
+  Spaces around a cell don't count, so a cell with only spaces is blank.
+- An extra column's heading is shown with each run of spaces, line breaks and control characters as
+  one space, and none at its ends. Marks that change the direction of text count as control
+  characters. If nothing is left, its position from 1 is shown, with no quotes.
 - `rank` refuses a study that names a pair which shares an important effect's mask on that sheet.
 - A result is 0, or from 1e-60 to 1e60 in size. All are rounded at the 14th digit of the largest.
 - Every mask but 0 is ranked, even one with no setting or pair. Ties are in order of mask. There's no

@@ -5,6 +5,7 @@ part proofs/filled_sheet
 import csv
 import unicode
 import ./design { Design }
+import ./extra_column { ExtraColumn }
 import ./level_record { Combination, LevelRecord, all_follow, is_low }
 import ./masks { is_high }
 import ./row_scanner { RowScanner, has_column }
@@ -14,9 +15,12 @@ import ./walsh
 // The range lets every estimate be printed without an exponent, in at most 100 decimal places.
 pub type Measurement = F64 where it == 0.0 or 1e-60 <= it.abs() <= 1e60
 
-// The results are in the order of the trials' numbers.
-pub data Experiment { design: Design, results: List<Measurement> }
-  where results.size == design.study.trials
+// The results are in the order of the trials' numbers, and the extra columns in the sheet's order.
+pub data Experiment {
+  design: Design,
+  results: List<Measurement>,
+  extra_columns: List<ExtraColumn> = [],
+} where results.size == design.study.trials
 
 pub data BadSheet { message: Text }
 
@@ -259,14 +263,6 @@ pub fn SheetReader.finish(edit self) -> Experiment {
   if not @unread.is_empty() { @read_unread() }
   columns = @columns else fail BadSheet { message: "it's empty" }
   if @lines.find(0) is some(trial) { fail BadSheet { message: "trial {trial + 1} is missing" } }
-  for i, at in columns.notes {
-    if follows_a_mask(List.filled_by(@lines.size, trial => @notes[trial][i])) {
-      fail BadSheet {
-        message: "\"{columns.heading[at]}\" varies as a setting does, but isn't in the study",
-      }
-    }
-  }
-
   masks = List.filled_by(@study.settings.size, i => @levels.mask_of(i))
   for i, mask in masks {
     if mask == 0 or not @levels.follows_its_mask(i) {
@@ -281,19 +277,16 @@ pub fn SheetReader.finish(edit self) -> Experiment {
     fail BadSheet { message: "these trials can't tell {names}, and the study names both" }
   }
 
-  Experiment { design, results: @results.take() }
+  var extra_columns = List<ExtraColumn>()
+  for i, at in columns.notes {
+    values = List.filled_by(@lines.size, trial => @notes[trial][i])
+    extra_columns.push(extra_column.describe(at, columns.heading[at], values) else continue)
+  }
+
+  Experiment { design, results: @results.take(), extra_columns }
 }
 
 fn mistake(line: Int, message: Str) -> BadSheet { BadSheet { message: "line {line}: {message}" } }
-
-// If a setting were dropped from the study and its column taken for notes, the estimates wouldn't
-// list it among the effects that they could be confused with.
-fn follows_a_mask(cells: [Text]) -> Bool {
-  if Set.of(cells).size != 2 or cells.has("") { return false }
-  var agreement = cells.map(cell => if cell == cells[0] { 1 } else { -1 })
-  walsh.transform(edit agreement)
-  agreement.has(cells.size)
-}
 
 // Columns are found by name, so people can move them, and add their own for notes.
 fn find_columns(study: Study, heading: [Text]) -> Columns {

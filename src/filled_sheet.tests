@@ -100,22 +100,22 @@ test "damage never makes it panic" (position: u16, byte: u8?) {
   _ = refusal(small().study, bytes.utf8_lossy())
 }
 
-test "a setting that was dropped from the study isn't taken for notes" {
+test "a dropped setting and a note are both kept as extra columns" {
   var rows = small_rows()
-  expect refusal(study_of(8, 2), as_csv(rows))
-    == `"C" varies as a setting does, but isn't in the study`
-
   for trial, edit row in rows {
     row.push(if trial <= 3 { "Sato" } else { "Ito" })
   }
 
-  expect refusal(small().study, as_csv(rows)) == "accepted"
+  note = ExtraColumn { name: `"Sato"`, mask: none }
+  expect read(small().study, as_csv(rows)).extra_columns == [note]
+  expect read(study_of(8, 2), as_csv(rows)).extra_columns
+    == [ExtraColumn { name: `"C"`, mask: 7 }, note]
 }
 
-// Returns the masks and results, or else the reason for refusing the sheet.
+// Returns the masks, results and extra columns, or else the reason for refusing the sheet.
 fn outcome_of(read_sheet: fn() -> Experiment fails BadSheet) -> Text {
   experiment = read_sheet() catch e { return e.message }
-  "{experiment.design.masks} {experiment.results}"
+  "{experiment.design.masks} {experiment.results} {experiment.extra_columns}"
 }
 
 // Returns a sheet as someone might save it, with its columns in any order, and perhaps with notes.

@@ -110,7 +110,7 @@ fn new_seed() -> Int {
 }
 
 // What to print. Nothing is printed until all of the input has been checked.
-type Answer = plan(Design) | sheet(Design, seed: Int) | ranking(Design, Ranking)
+type Answer = plan(Design) | sheet(Design, seed: Int) | ranking(Experiment, Ranking)
 
 fn run(command: Command) -> Answer {
   match command {
@@ -122,7 +122,7 @@ fn run(command: Command) -> Answer {
     :rank(study, filled) => {
       experiment = read_experiment(read_study(study), filled)
       ranked = ranking.rank(experiment)
-      :ranking(experiment.design, ranked)
+      :ranking(experiment, ranked)
     }
   }
 }
@@ -131,7 +131,8 @@ fn print(answer: Answer, write: fn([u8]) fails io.Error) {
   match answer {
     :plan(design) => report.write_plan(design, write)
     :sheet(design, seed) => sheet.write_blank_sheet(design, seed, write)
-    :ranking(design, ranked) => report.write_ranking(design, ranked, write)
+    :ranking(experiment, ranked) =>
+      report.write_ranking(experiment.design, ranked, experiment.extra_columns, write)
   }
 }
 

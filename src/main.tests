@@ -156,7 +156,9 @@ test "a sheet that's read in pieces ranks as one that's read whole" with scenari
   with_tool(() => {
     write_file("results", oven_results)
     write_file("long", long)
-    expect run_command("rank oven long") == run_command("rank oven results")
+    named = "Column 8 isn't in the study. If it's a setting, add it to see its pairs."
+    stdout = run_command("rank oven results").stdout.replace("\nRank", "{named}\n\nRank")
+    expect run_command("rank oven long") == CommandResult { stdout }
 
     // Reading it whole would hide a failure to read it in pieces.
     expect read_in_pieces(Study.parse(oven), "long") is not none

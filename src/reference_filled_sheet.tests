@@ -2,6 +2,7 @@
 import csv
 import unicode
 import ./design { Design }
+import ./extra_column { ExtraColumn }
 import ./filled_sheet { BadSheet, Experiment, Measurement }
 import ./masks { Mask, is_high }
 import ./study { Setting, Study, result_column, run_column, trial_column }
@@ -13,7 +14,10 @@ data Run { line: Int, is_high: List<Bool>, result: Measurement, notes: List<Text
 data Columns { count: Size, trial: Size, settings: List<Size>, result: Size, notes: List<Size> }
 
 pub fn read(study: Study, text: Str) -> Experiment {
-  runs = read_runs(study, text) catch csv.ParseError(e) { fail BadSheet { message: "{e}" } }
+  (runs, extra_columns) = read_runs(study, text) catch csv.ParseError(e) {
+    fail BadSheet { message: "{e}" }
+  }
+
   var masks = List<Mask>()
   for i, setting in study.settings { masks.push(find_mask(runs, i, setting.name)) }
   design = Design(study, masks) catch e {
@@ -21,13 +25,13 @@ pub fn read(study: Study, text: Str) -> Experiment {
     fail BadSheet { message: "these trials can't tell {names}, and the study names both" }
   }
 
-  Experiment { design, results: runs.map(run => run.result) }
+  Experiment { design, results: runs.map(run => run.result), extra_columns }
 }
 
 fn mistake(line: Int, message: Str) -> BadSheet { BadSheet { message: "line {line}: {message}" } }
 
-// Returns the runs in the order of their trials' numbers.
-fn read_runs(study: Study, text: Str) -> List<Run> {
+// Returns the runs in the order of their trials' numbers, and the extra columns.
+fn read_runs(study: Study, text: Str) -> (List<Run>, List<ExtraColumn>) {
   var reader = csv.reader(text, ',')
   if not reader.next() { fail BadSheet { message: "it's empty" } }
   heading = reader.row
@@ -65,24 +69,31 @@ fn read_runs(study: Study, text: Str) -> List<Run> {
       else fail BadSheet { message: "trial {trial} is missing" })
   }
 
+  var extra_columns = List<ExtraColumn>()
   for i, at in columns.notes {
-    if follows_a_mask(runs.map(run => run.notes[i])) {
-      fail BadSheet {
-        message: "\"{heading[at]}\" varies as a setting does, but isn't in the study",
-      }
+    cells = runs.map(run => run.notes[i])
+    if cells.any(cell => cell != "") {
+      extra_columns.push(ExtraColumn { name: shown_name(heading, at), mask: mask_of_notes(cells) })
     }
   }
 
-  runs
+  (runs, extra_columns)
 }
 
-// If a setting were dropped from the study and its column taken for notes, the estimates wouldn't
-// list it among the effects that they could be confused with.
-fn follows_a_mask(cells: [Text]) -> Bool {
-  if Set.of(cells).size != 2 or cells.has("") { return false }
-  var agreement = cells.map(cell => if cell == cells[0] { 1 } else { -1 })
-  walsh.transform(edit agreement)
-  agreement.has(cells.size)
+fn shown_name(heading: [Text], at: Size) -> Text {
+  spaced = heading[at].char_list().map(c => if c.is_unsafe_to_print() { " " } else { "{c}" })
+  name = unicode.words(spaced.join("")).join(" ")
+  if name == "" { "{at + 1}" } else { "\"{name}\"" }
+}
+
+fn mask_of_notes(cells: [Text]) -> Mask? {
+  if Set.of(cells).size != 2 or cells.has("") { return none }
+  numbers = List.filled_by(cells.size, i => u16(i))
+  for mask in numbers {
+    if numbers.all(trial => (cells[trial] == cells[0]) == is_high(mask, trial)) { return mask }
+  }
+
+  none
 }
 
 // Columns are found by name, so people can move them, and add their own for notes.

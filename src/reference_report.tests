@@ -2,6 +2,7 @@
 // match.
 import unicode
 import ./design { Design, Effect }
+import ./extra_column { ExtraColumn }
 import ./masks { Mask }
 import ./ranking { Ranking, magnitude }
 
@@ -57,13 +58,14 @@ fn label(design: Design, effect: Effect, is_first: Bool) -> Text {
   if is_first { name } else { "  or {name}" }
 }
 
-// Lists every estimate, with all the settings and pairs that it could belong to.
-pub fn ranking_report(design: Design, ranking: Ranking) -> Text {
+// Lists every estimate, with all the settings, pairs and extra columns that it could belong to.
+pub fn ranking_report(design: Design, ranking: Ranking, extra_columns: [ExtraColumn]) -> Text {
   places = decimal_places(ranking)
   largest = ranking.estimates[0].change
   var rows: List<List<Text>> = [["Rank", "Estimate", "Size", "Mask", "Effect"]]
   for i, estimate in ranking.estimates {
-    names = names_with(design, estimate.mask)
+    followers = extra_columns.filter(column => column.mask == estimate.mask)
+    names = names_with(design, estimate.mask) + followers.map(column => "  or column {column.name}")
     change = signed(estimate.change, places)
     rows.push([
       "{i + 1}",
@@ -75,7 +77,10 @@ pub fn ranking_report(design: Design, ranking: Ranking) -> Text {
     for name in names[1..] { rows.push(["", "", "", "", name]) }
   }
 
-  "The mean of the {design.study.trials} results is {ranking.mean.to_fixed(places)}.\n\n"
+  advice = "isn't in the study. If it's a setting, add it to see its pairs."
+  "The mean of the {design.study.trials} results is {ranking.mean.to_fixed(places)}.\n"
+    + extra_columns.map(column => "Column {column.name} {advice}\n").join("")
+    + "\n"
     + unicode.format_table(rows, [:right, :right])
     + "\n{estimate_footnote}{footnote}"
 }

@@ -2,6 +2,7 @@
 // written as they're made. Only the last column has names, so the others' widths are known
 // beforehand.
 import ./design { Design, Effect }
+import ./extra_column { ExtraColumn }
 import ./masks { Mask }
 import ./output { Output, Snippet }
 import ./ranking { Ranking, magnitude }
@@ -127,8 +128,13 @@ fn add_right(edit out: Output, cell: Str, width: Size) {
   out.add_repeated(' ', gap)
 }
 
-// Lists every estimate, with all the settings and pairs that it could belong to.
-pub fn write_ranking<E>(design: Design, ranking: Ranking, write: fn([u8]) fails E) {
+// Lists every estimate, with all the settings, pairs and extra columns that it could belong to.
+pub fn write_ranking<E>(
+  design: Design,
+  ranking: Ranking,
+  extra_columns: [ExtraColumn],
+  write: fn([u8]) fails E,
+) {
   places = decimal_places(ranking)
   largest = ranking.estimates[0].change
   widths: [Size; 4] = [
@@ -141,7 +147,13 @@ pub fn write_ranking<E>(design: Design, ranking: Ranking, write: fn([u8]) fails 
   next_name = Snippet(" ".repeat(widths.sum()) + or_else)
 
   var out = Output()
-  out.add("The mean of the {design.study.trials} results is {ranking.mean.to_fixed(places)}.\n\n")
+  out.add("The mean of the {design.study.trials} results is {ranking.mean.to_fixed(places)}.\n")
+  for column in extra_columns {
+    out.add("Column {column.name} isn't in the study. If it's a setting, add it to see its pairs.")
+    out.end_line(write)
+  }
+
+  out.add("\n")
   add_cells(edit out, ["Rank", "Estimate", "Size", "Mask"], widths)
   out.add("Effect\n")
   for i, estimate in ranking.estimates {
@@ -164,6 +176,13 @@ pub fn write_ranking<E>(design: Design, ranking: Ranking, write: fn([u8]) fails 
     for at in 1..effects.size {
       out.add_snippet(next_name)
       add_name(edit out, names, effects[at])
+      out.end_line(write)
+    }
+
+    for column in extra_columns {
+      if column.mask != mask { continue }
+      out.add_snippet(next_name)
+      out.add("column {column.name}")
       out.end_line(write)
     }
   }

@@ -6,9 +6,9 @@ import ./planner
 import ./reference_report
 import ./samples { all_pairs, blank_sheet, study_of }
 
-fn ranking_report(design: Design, ranking: Ranking) -> Text {
+fn ranking_report(design: Design, ranking: Ranking, extra_columns: [ExtraColumn] = []) -> Text {
   var bytes = List<u8>()
-  write_ranking(design, ranking, piece => bytes.extend(piece))
+  write_ranking(design, ranking, extra_columns, piece => bytes.extend(piece))
   bytes.into_text() else panic("a report is text")
 }
 
@@ -86,7 +86,13 @@ test "both reports match the reference's tables" (seed: u32) {
   levels = rng.choice([1, 2, 1000]) else panic("there are three")
   results = List.filled_by(trials, _ => Measurement(unit * F64(rng.below(levels) - levels / 2)))
   ranked = ranking.rank(Experiment { design, results })
-  expect ranking_report(design, ranked) == reference_report.ranking_report(design, ranked)
+  extra_columns = List.filled_by(rng.below(4), i => ExtraColumn {
+    name: "{i + 1}",
+    mask: if rng.chance(0.3) { none } else { u16(rng.between(1, trials - 1)) },
+  })
+
+  expect ranking_report(design, ranked, extra_columns)
+    == reference_report.ranking_report(design, ranked, extra_columns)
 }
 
 // So the reports can print names as they are.
