@@ -486,3 +486,25 @@ test "any extra columns add just their own lines to a ranking" (seed: u32) with 
     expect run_rank(study, as_csv(rows)) == CommandResult { stdout }
   })
 }
+
+const two_settings: Str = "trials 4\nsetting Heat\nsetting Time\n"
+
+test "a tiny estimate or mean is shown as zero, with no sign" with scenarios {
+  filled = """
+    run,trial,Heat,Time,result
+    1,1,high,high,1
+    2,4,low,low,-1.001
+    3,2,low,high,0e-400
+    4,3,high,low,0
+
+    """
+  expected = """
+    The mean of the 4 results is 0.00.
+
+    Rank  Estimate  Size              Mask  Effect
+       1     +1.00  ################  01    Heat
+       2     +1.00  ################  10    Time
+       3      0.00                    11    Heat × Time
+    """
+  with_tool(() => { expect run_rank(two_settings, filled) == ranked_as(expected) })
+}
