@@ -5,6 +5,7 @@ import ./filled_sheet { Experiment, Measurement }
 import ./planner
 import ./reference_report
 import ./samples { all_pairs, blank_sheet, study_of }
+import ./walsh
 
 fn ranking_report(design: Design, ranking: Ranking, extra_columns: [ExtraColumn] = []) -> Text {
   var bytes = List<u8>()
@@ -103,4 +104,28 @@ test "a study refuses every character that a table would have to change" {
   }
 
   expect unicode.format_table([[safe]], []) == "{safe}\n"
+}
+
+fn expect_shown_as(number: F64, shown: Str, plus: Str) {
+  digits = number.abs().to_fixed((shown.cut('.').1 else "").size)
+  sign = if digits.to_float() == 0.0 { "" } else if number < 0.0 { "-" } else { plus }
+  expect shown == "{sign}{digits}"
+}
+
+test "a number has its sign just if one of its shown digits isn't 0" (seed: u32) {
+  var rng = random.new(seed)
+  (trials, unit) = (each(4, 16), each(1e-40, 1e-3, 1.0))
+
+  // The mean and the effects are of very different sizes, so some are too small to show.
+  var totals = List.filled_by(trials, _ => rng.between(-9, 9) * 100.pow(rng.below(4)))
+  walsh.transform(edit totals)
+  results = totals.map(total => Measurement(unit * F64(total) / 100.0))
+  design = Design(study_of(trials, 1), [1])
+  ranked = ranking.rank(Experiment { design, results })
+  lines = ranking_report(design, ranked).lines().map(line => line.words().map(word => copy word))
+  expect_shown_as(ranked.mean, lines[0][7].trim_suffix("."), plus: "")
+  for i, estimate in ranked.estimates {
+    expect_shown_as(estimate.change, lines[3 + i][1], plus: "+")
+    expect lines[3 + i][2..].has(binary(design, estimate.mask))
+  }
 }
