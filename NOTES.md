@@ -46,3 +46,4 @@
 - A result is 0, or from 1e-60 to 1e60 in size. All are rounded at the 14th digit of the largest.
 - Every mask but 0 is ranked, even one with no setting or pair. Ties are in order of mask. There's no
   test of significance.
+- An estimate or a mean whose shown digits are all 0 has no sign. Rank goes by the unrounded estimate.

@@ -66,7 +66,7 @@ pub fn ranking_report(design: Design, ranking: Ranking, extra_columns: [ExtraCol
   for i, estimate in ranking.estimates {
     followers = extra_columns.filter(column => column.mask == estimate.mask)
     names = names_with(design, estimate.mask) + followers.map(column => "  or column {column.name}")
-    change = signed(estimate.change, places)
+    change = unsigned_if_zero(signed(estimate.change, places))
     rows.push([
       "{i + 1}",
       change,
@@ -77,8 +77,9 @@ pub fn ranking_report(design: Design, ranking: Ranking, extra_columns: [ExtraCol
     for name in names[1..] { rows.push(["", "", "", "", name]) }
   }
 
+  mean = unsigned_if_zero(ranking.mean.to_fixed(places))
   advice = "isn't in the study. If it's a setting, add it to see its pairs."
-  "The mean of the {design.study.trials} results is {ranking.mean.to_fixed(places)}.\n"
+  "The mean of the {design.study.trials} results is {mean}.\n"
     + extra_columns.map(column => "Column {column.name} {advice}\n").join("")
     + "\n"
     + unicode.format_table(rows, [:right, :right])
@@ -112,6 +113,10 @@ fn decimal_places(ranking: Ranking) -> Int {
 
 fn signed(change: F64, places: Int) -> Text {
   if change > 0.0 { "+{change.to_fixed(places)}" } else { change.to_fixed(places) }
+}
+
+fn unsigned_if_zero(shown: Str) -> Text {
+  if shown.to_float() == 0.0 { shown.trim_prefix("+").trim_prefix("-") } else { shown }
 }
 
 const longest_bar = 16

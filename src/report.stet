@@ -147,7 +147,7 @@ pub fn write_ranking<E>(
   next_name = Snippet(" ".repeat(widths.sum()) + or_else)
 
   var out = Output()
-  out.add("The mean of the {design.study.trials} results is {ranking.mean.to_fixed(places)}.\n")
+  out.add("The mean of the {design.study.trials} results is {rounded(ranking.mean, places)}.\n")
   for column in extra_columns {
     out.add("Column {column.name} isn't in the study. If it's a setting, add it to see its pairs.")
     out.end_line(write)
@@ -215,8 +215,13 @@ fn decimal_places(ranking: Ranking) -> Int {
   max(0, max(1 - magnitude(changes[changes.size / 2]), 2 - magnitude(changes[0])))
 }
 
-fn signed(change: F64, places: Int) -> Text {
-  if change > 0.0 { "+{change.to_fixed(places)}" } else { change.to_fixed(places) }
+fn signed(change: F64, places: Int) -> Text { rounded(change, places, plus: "+") }
+
+// A number whose shown digits are all 0 has no sign.
+fn rounded(number: F64, places: Int, plus: Str = "") -> Text {
+  digits = number.abs().to_fixed(places)
+  if digits.bytes.all(c => c is '0' | '.') { return digits }
+  if number < 0.0 { "-{digits}" } else { "{plus}{digits}" }
 }
 
 const longest_bar = 16
