@@ -508,3 +508,18 @@ test "a tiny estimate or mean is shown as zero, with no sign" with scenarios {
     """
   with_tool(() => { expect run_rank(two_settings, filled) == ranked_as(expected) })
 }
+
+test "a result of 1e-400 is refused as too small" with scenarios {
+  filled = """
+    run,trial,Heat,Time,result
+    1,1,high,high,1
+    2,4,low,low,3
+    3,2,low,high,1e-400
+    4,3,high,low,2
+
+    """
+  with_tool(() => {
+    expect run_rank(two_settings, filled)
+      == refused(2, "sheet: line 4: the result is too large or too small")
+  })
+}
