@@ -234,3 +234,25 @@ test "the shortcut takes a plain row, and leaves a repeat of it" {
   expect not reader.add_plain_row("2,low,6")
   expect reader.results == [0.0, 5.0]
 }
+
+// The digit is worth 10 to the `power`, however the number is spelled.
+test "a result is accepted just if it's written as 0, or is in range" (seed: u32) {
+  var rng = random.new(seed)
+  digit = each(0, rng.between(1, 9))
+  power = each(-5000, rng.between(-330, -320), -61, -60, rng.between(-500, 59), 61)
+  zeros = "0".repeat(rng.below(4))
+  spellings: List<Text> = [
+    "{zeros}{digit}e{power}",
+    "-{digit}.{zeros}E{power}",
+    " +.{zeros}{digit}e{power + zeros.size + 1} ",
+    if power < 0 { "0.{"0".repeat(-power - 1)}{digit}" } else { "{digit}{"0".repeat(power)}" },
+  ]
+  is_sound = digit == 0 or -60 <= power < 60
+  for number in spellings {
+    // Quotes keep a row from the shortcut.
+    for cell in [number, "\"{number}\""] {
+      expect refusal(study_of(2, 1), "trial,A,result\n1,high,{cell}\n2,low,1\n")
+        == if is_sound { "accepted" } else { "line 2: the result is too large or too small" }
+    }
+  }
+}
