@@ -43,7 +43,8 @@
   one space, and none at its ends. Marks that change the direction of text count as control
   characters. If nothing is left, its position from 1 is shown, with no quotes.
 - `rank` refuses a study that names a pair which shares an important effect's mask on that sheet.
-- A result is 0, or from 1e-60 to 1e60 in size. All are rounded at the 14th digit of the largest.
+- A result is 0, or from 1e-60 to 1e60 in size. So `0e-400` is accepted, and `1e-400` is refused. All
+  are rounded at the 14th digit of the largest.
 - Every mask but 0 is ranked, even one with no setting or pair. Ties are in order of mask. There's no
   test of significance.
 - An estimate or a mean whose shown digits are all 0 has no sign. Rank goes by the unrounded estimate.

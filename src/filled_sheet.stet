@@ -352,8 +352,20 @@ fn read_result(cell: Str, line: Int) -> Measurement {
   if text.is_empty() { fail mistake(line, "the result is missing") }
   number =
     text.to_float() else fail mistake(line, "the result has to be a number, and not \"{text}\"")
-  Measurement.of(number) else fail mistake(line, "the result is too large or too small")
+
+  // A number that's too small for a float is parsed as 0.
+  if Measurement.of(number) is some(measured) and (measured != 0.0 or is_written_as_zero(text)) {
+    return measured
+  }
+
+  fail mistake(line, "the result is too large or too small")
 }
+
+fn is_written_as_zero(number: Str) -> Bool {
+  not number[..number.find_in_or_end(exponent_marks)].bytes.any(c => c is '1'..='9')
+}
+
+const exponent_marks = ascii_set("eE")
 
 // Says what's wrong with a column that follows no mask. With high as 1 and low as -1, its contrast
 // for a mask is the number of trials in which the two agree, less the number in which they differ.

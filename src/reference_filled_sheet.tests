@@ -146,6 +146,10 @@ fn read_result(cell: Str, line: Int) -> Measurement {
   if text.is_empty() { fail mistake(line, "the result is missing") }
   number =
     text.to_float() else fail mistake(line, "the result has to be a number, and not \"{text}\"")
+  if number == 0.0 and not text.lower_ascii().cut('e').0.bytes.all(c => "+-.0".has(c)) {
+    fail mistake(line, "the result is too large or too small")
+  }
+
   Measurement.of(number) else fail mistake(line, "the result is too large or too small")
 }
 
