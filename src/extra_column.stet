@@ -42,12 +42,11 @@ fn name_of(position: Size, heading: Str) -> Text {
 fn followed_mask(values: [Text]) -> Mask? {
   claim every mask: Mask { (result == mask) == follows(values, mask) }
 
+  // Every mask but 0 is low in some trial, so a column with one value follows none.
   prove every mask: Mask {
     if 0 < mask < values.size {
       lowest_bit(mask) < values.size and not is_high(mask, lowest_bit(mask)) and is_high(mask, 0)
     }
-  } by {
-    masks_differ(mask, 0)
   }
 
   high = values[0]

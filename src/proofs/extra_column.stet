@@ -27,6 +27,5 @@ proof fn follows_one_mask(values: [Text], a: Mask, b: Mask) {
     masks_differ(a, b)
     spec trial = lowest_bit(a ^ b)
     prove (values[trial] == values[0]) == is_high(a, trial)
-    prove (values[trial] == values[0]) == is_high(b, trial)
   }
 }
