@@ -46,6 +46,17 @@ expect_effects_found 32 12 4     # The size in the spec.
 expect_effects_found 512 510 2   # Every mask is taken.
 expect_effects_found 65536 40 8  # The most trials.
 
+# Gives the last sheet a column that follows the mask of S3, and one that misses it in one trial.
+awk -F, 'NR == 1 { print $0 ",Lot,Shift"; next } { print $0 "," $5 "," ($2 == 50000 ? "" : $5) }' \
+  filled > noted
+mv out plain
+expect_exit 0 "$PROGRAM" rank study noted
+expect_text out "Column \"Lot\" isn't in the study"
+expect_text out "Column \"Shift\" isn't in the study"
+grep -A 1 '^ *1 .* S3$' out | grep -q ' or column "Lot"$'
+[ "$(grep -c 'or column' out)" = 1 ]
+grep -vi 'column "' out | cmp - plain
+
 # Damages the last of those sheets, which is read in many pieces, with an awk program.
 expect_refused() {
   awk -F, -v OFS=, "$1" filled > damaged
