@@ -1,8 +1,7 @@
 # Notes
 
 ## Open questions
-- Should `rank` pass over a row that has nothing but a note, such as "Checked by Sato" below the last
-  run? It's refused like any other row with no trial, and the message gives its line.
+None.
 
 ## Rules that must always hold
 1. Each setting is high in exactly half of the trials.
@@ -19,6 +18,10 @@
 8. An extra column never changes an estimate, its rank, or the settings and pairs that it lists.
 9. Every extra column with anything in it is named, and is listed under a mask if and only if it
    follows that mask.
+10. The levels that `advise` prints obey every `--keep`, the prediction is theirs, and no other such
+    levels have a better one.
+11. `advise` shows just the estimates above the line, each with the value, rank and list that `rank`
+    gives it.
 
 ## Other rules
 - The number of trials is a power of two, from 2 to 65,536.
@@ -37,6 +40,8 @@
 - `rank` takes the masks from the sheet's `trial` column and levels, and doesn't search again. Rows
   and columns can be in any order.
 - `rank` accepts a sheet whose last line has no ending.
+- A row with only a note, such as "Checked by Sato" below the last run, is refused like any other row
+  with no trial. The message gives its line.
 - Extra columns are named in the sheet's order, and come last in an estimate's list, in that order.
   Spaces around a cell don't count, so a cell with only spaces is blank.
 - An extra column's heading is shown with each run of spaces, line breaks and control characters as
@@ -45,6 +50,19 @@
 - `rank` refuses a study that names a pair which shares an important effect's mask on that sheet.
 - A result is 0, or from 1e-60 to 1e60 in size. So `0e-400` is accepted, and `1e-400` is refused. All
   are rounded at the 14th digit of the largest.
-- Every mask but 0 is ranked, even one with no setting or pair. Ties are in order of mask. There's no
-  test of significance.
+- Every mask but 0 is ranked, even one with no setting or pair. Ties are in order of mask. `rank` has
+  no test of significance.
 - An estimate or a mean whose shown digits are all 0 has no sign. Rank goes by the unrounded estimate.
+- `advise` reads and refuses its files as `rank` does.
+- To work out the line, `advise` drops the sizes above 3.75 times the median size of all estimates.
+  The line is 3.5 times the median of the rest. An even count's median is the mean of its middle two.
+- Of two tied choices, `advise` takes the one that's low at the study's first setting where they
+  differ. So a setting in a used effect is chosen, and counts toward the 24, even if its effects cancel.
+- The NUMBER of `--want` or `--line` is written and limited like a result, but isn't rounded.
+  Comparisons and ties go by its exact value, and those of the rounded results.
+- A given line is shown as typed, without any spaces around it. A worked-out line and the prediction
+  are shown as the mean is.
+- `--want` takes `low` and `high` in lower case only. If it or `--line` is repeated, the last counts.
+- A `--keep` is matched whatever its case and surrounding spaces, and accepts the full-width forms that
+  a study does. It's refused by name if its setting or level is unknown, or if the setting is kept
+  twice, even at the same level.
