@@ -523,3 +523,10 @@ test "a result of 1e-400 is refused as too small" with scenarios {
       == refused(2, "sheet: line 4: the result is too large or too small")
   })
 }
+
+test "a row with only a note is refused" with scenarios {
+  with_tool(() => {
+    expect run_rank(four_settings, "{two_days},,,,,,,Checked by Sato\n")
+      == refused(2, `sheet: line 10: the trial has to be from 1 to 8, and not ""`)
+  })
+}
