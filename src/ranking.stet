@@ -3,11 +3,18 @@ import ./filled_sheet { Experiment, Measurement }
 import ./masks { Mask }
 import ./walsh { contrast }
 
-// `change` is the mean result where the mask is high, less the mean where it's low.
-pub data Estimate { mask: Mask, change: F64 }
+// `change` is the mean result where the mask is high, less the mean where it's low. It's exactly
+// twice `contrast`, in the ranking's units.
+pub data Estimate { mask: Mask, change: F64, contrast: Int }
 
 // The estimates go from the largest change to the smallest, up or down. Ties are in order of mask.
-pub data Ranking { mean: F64, estimates: List<Estimate> }
+// `total` is the exact mean, in *units*. A result of 1 is 10^`power` units for each trial.
+pub data Ranking { mean: F64, estimates: List<Estimate>, total: Int, power: Int }
+
+pub fn Ranking.trials(self) -> Int { @estimates.size + 1 }
+
+// Converts a number of units to a result, in just the way that the mean was.
+pub fn Ranking.from_units(self, units: i128) -> F64 { F64(units) / F64(@trials()) / ten_to(@power) }
 
 // The results are added up as whole numbers, so that rounding can't break a tie or make an effect
 // out of nothing. With this many digits, the total of 65,536 results still fits in an Int.
@@ -15,7 +22,7 @@ const digits_kept = 14
 
 pub fn rank(experiment: Experiment) -> Ranking {
   spec count = experiment.results.size
-  spec factor = scale_for(experiment.results)
+  spec factor = ten_to(power_for(experiment.results))
   spec numbers = whole_numbers(experiment.results, factor)
 
   // Every mask but 0 is ranked, just once.
@@ -29,11 +36,15 @@ pub fn rank(experiment: Experiment) -> Ranking {
     identical(estimate.change, 2.0 * F64(contrast(numbers, estimate.mask)) / F64(count) / factor)
   }
 
+  claim result.total == contrast(numbers, 0)
+  claim every estimate in result.estimates { estimate.contrast == contrast(numbers, estimate.mask) }
+
   claim every j, later in result.estimates {
     every i in 0..j { outranks(numbers, result.estimates[i].mask, later.mask) }
   }
 
-  scale = scale_for(experiment.results)
+  power = power_for(experiment.results)
+  scale = ten_to(power)
   var contrasts = whole_numbers(experiment.results, scale)
   walsh.transform(edit contrasts)
 
@@ -44,7 +55,10 @@ pub fn rank(experiment: Experiment) -> Ranking {
     estimates: order.map(mask => Estimate {
       mask,
       change: 2.0 * F64(contrasts[mask]) / trials / scale,
+      contrast: contrasts[mask],
     }),
+    total: contrasts[0],
+    power,
   }
 }
 
@@ -84,13 +98,15 @@ fn largest_first(contrasts: [Int]) -> List<Mask> {
 }
 
 // Returns the power of ten that gives the largest result `digits_kept` digits before its point.
-fn scale_for(results: [Measurement]) -> F64 {
+fn power_for(results: [Measurement]) -> Int {
   var largest = 0.0
   for result in results { largest = max(largest, result.abs()) }
-  if largest == 0.0 { return 1.0 }
+  if largest == 0.0 { 0 } else { digits_kept - 1 - magnitude(largest) }
+}
 
-  // Parsing gives the nearest float, which repeated multiplication may not.
-  "1e{digits_kept - 1 - magnitude(largest)}".to_float() else panic("a result's size is limited")
+// Parsing gives the nearest float, which repeated multiplication may not.
+fn ten_to(power: Int) -> F64 {
+  "1e{power}".to_float() else panic("a result's size is limited")
 }
 
 // Returns the power of ten of a number's first digit.

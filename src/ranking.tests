@@ -33,11 +33,24 @@ test "each mask's estimate is its high mean less its low mean, largest first" (s
 
 test "decimals that cancel give exactly 0, and ties go in order of mask" {
   expect ranked([0.1, 0.2, 0.2, 0.3]).estimates == [
-    Estimate { mask: 1, change: -0.1 },
-    Estimate { mask: 2, change: -0.1 },
-    Estimate { mask: 3, change: 0.0 },
+    Estimate { mask: 1, change: -0.1, contrast: -20_000_000_000_000 },
+    Estimate { mask: 2, change: -0.1, contrast: -20_000_000_000_000 },
+    Estimate { mask: 3, change: 0.0, contrast: 0 },
   ]
-  expect ranked([0.0, 0.0]) == Ranking { mean: 0.0, estimates: [Estimate { mask: 1, change: 0.0 }] }
+  expect ranked([0.0, 0.0]) == Ranking {
+    mean: 0.0,
+    estimates: [Estimate { mask: 1, change: 0.0, contrast: 0 }],
+    total: 0,
+    power: 0,
+  }
+}
+
+test "the exact units convert to the very mean and estimates that are shown" (seed: Int) {
+  var rng = random.new(seed)
+  unit = each(1e-40, 1.0, 1e40)
+  ranking = ranked(List.filled_by(16, _ => unit * (rng.float() - 0.3)))
+  expect ranking.from_units(ranking.total) == ranking.mean
+  expect ranking.estimates.all(e => ranking.from_units(2 * e.contrast) == e.change)
 }
 
 test "the most trials with the most digits don't overflow" {
