@@ -350,15 +350,19 @@ fn read_result(cell: Str, line: Int) -> Measurement {
 
   text = unicode.trim(cell)
   if text.is_empty() { fail mistake(line, "the result is missing") }
-  number =
-    text.to_float() else fail mistake(line, "the result has to be a number, and not \"{text}\"")
-
-  // A number that's too small for a float is parsed as 0.
-  if Measurement.of(number) is some(measured) and (measured != 0.0 or is_written_as_zero(text)) {
-    return measured
+  if parse_measurement(text) is some(measured) { return measured }
+  if text.to_float() is none {
+    fail mistake(line, "the result has to be a number, and not \"{text}\"")
   }
 
   fail mistake(line, "the result is too large or too small")
+}
+
+pub fn parse_measurement(text: Str) -> Measurement? {
+  measured = try Measurement.of(try text.to_float())
+
+  // A number that's too small for a float is parsed as 0.
+  if measured != 0.0 or is_written_as_zero(text) { measured } else { none }
 }
 
 fn is_written_as_zero(number: Str) -> Bool {
