@@ -2,9 +2,11 @@
 import csv
 import random { Rng }
 import ./design { Design }
+import ./filled_sheet { Experiment }
 import ./masks { Mask, TrialCount }
 import ./sheet
 import ./study { Pair, Setting, Study }
+import ./walsh
 
 // The settings are named A, B, C and so on, and then S26, S27 and so on.
 pub fn study_of(trials: TrialCount, settings: Size, pairs: [(Int, Int)] = []) -> Study {
@@ -84,4 +86,11 @@ pub fn as_csv(rows: [List<Text>]) -> Text {
   var writer = csv.Writer.for_programs(',')
   for row in rows { writer.write_row(row) }
   writer.take_text()
+}
+
+// Makes up results with a mean of 0, and with these estimates for the masks from 1 up.
+pub fn experiment_with(design: Design, estimates: [Int]) -> Experiment {
+  var doubled = [0] + estimates
+  walsh.transform(edit doubled)
+  Experiment { design, results: doubled.map(total => F64(total) / 2.0) }
 }

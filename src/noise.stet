@@ -1,0 +1,29 @@
+// The line above which an estimate stands out from the noise. A line is in quarters of the
+// ranking's unit, so that it's a whole number.
+import ./ranking { Estimate, Ranking }
+
+pub const min_trials = 8
+
+pub type CannotJudge = too_few_trials | no_noise
+
+// This is after Lenth, and takes most of the estimates to be noise.
+pub fn work_out_line(ranking: Ranking) -> i128 {
+  if ranking.trials() < min_trials { fail CannotJudge.too_few_trials }
+  sizes = ranking.estimates.map(size_in_quarters)
+  cutoff = median(sizes) * 15 / 4
+  line = median(sizes.filter(size => size <= cutoff)) * 7 / 2
+  if line == 0 { fail CannotJudge.no_noise }
+  line
+}
+
+// The estimates that stand out are the first ones.
+pub fn count_above(ranking: Ranking, line: i128) -> Size {
+  ranking.estimates.partition_point(estimate => size_in_quarters(estimate) > line)
+}
+
+// It's a multiple of 8, so none of this module's divisions has a remainder.
+fn size_in_quarters(estimate: Estimate) -> i128 { 8 * i128(estimate.contrast).abs() }
+
+fn median(sorted: [i128]) -> i128 {
+  (sorted[(sorted.size - 1) / 2] + sorted[sorted.size / 2]) / 2
+}
