@@ -1,0 +1,57 @@
+// Tries every choice of levels for a few settings, and keeps the best. With pairs, or a number to
+// come near, no shortcut is sure to find it.
+
+pub const max_settings = 24
+
+// The number to come near is in quarters of the unit that totals have.
+pub type Goal = lowest | highest | nearest(quarters: i128)
+
+// A setting's own weight, and that of its pair with each setting before it.
+pub data Weights { own: i128, pairs: List<i128> }
+
+// Each level is true for high.
+pub data Choice { levels: [Bool; max_settings], total: i128 }
+
+pub fn signed(weight: i128, is_high: Bool) -> i128 {
+  if is_high { weight } else { -weight }
+}
+
+// A choice's total is `base`, plus each weight whose effect is high, less each whose effect is low.
+// Of two that tie, the one that's low at the first setting where they differ wins.
+pub fn find_best(base: i128, settings: [Weights], goal: Goal) -> Choice {
+  require settings.size <= max_settings
+
+  complete(Choice { levels: [false; max_settings], total: base }, 0, settings, goal)
+}
+
+// `start` has the levels of the settings before `at`, and their total.
+fn complete(start: Choice, at: Size, settings: [Weights], goal: Goal) -> Choice {
+  if at == settings.size { return start }
+  weight = settings[at].given(start.levels)
+  low = complete(start.with_level(at, false, weight), at + 1, settings, goal)
+  high = complete(start.with_level(at, true, weight), at + 1, settings, goal)
+  if goal.prefers(high.total, low.total) { high } else { low }
+}
+
+// Returns what a setting adds by being high, given the levels of those before it.
+fn Weights.given(self, levels: [Bool]) -> i128 {
+  var total = @own
+  for other, weight in @pairs { total += signed(weight, levels[other]) }
+  total
+}
+
+fn Choice.with_level(self, at: Size, is_high: Bool, weight: i128) -> Choice {
+  var levels = @levels
+  levels[at] = is_high
+  Choice { levels, total: @total + signed(weight, is_high) }
+}
+
+// Returns false for a tie. The number to come near may be too large to subtract from, so it's
+// compared with the point halfway between the totals.
+fn Goal.prefers(self, a: i128, b: i128) -> Bool {
+  match self {
+    :lowest => a < b
+    :highest => a > b
+    :nearest(quarters) => (a < b and quarters < 2 * (a + b)) or (a > b and quarters > 2 * (a + b))
+  }
+}
