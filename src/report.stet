@@ -135,6 +135,36 @@ pub fn write_ranking<E>(
   extra_columns: [ExtraColumn],
   write: fn([u8]) fails E,
 ) {
+  var out = Output()
+  add_summary(edit out, ranking, extra_columns, write)
+  add_table(edit out, design, ranking, ranking.estimates.size, extra_columns, write)
+  out.add("\n{estimate_footnote}{footnote}")
+  out.flush(write)
+}
+
+fn add_summary<E>(
+  edit out: Output,
+  ranking: Ranking,
+  extra_columns: [ExtraColumn],
+  write: fn([u8]) fails E,
+) {
+  mean = rounded(ranking.mean, decimal_places(ranking))
+  out.add("The mean of the {ranking.trials()} results is {mean}.\n")
+  for column in extra_columns {
+    out.add("Column {column.name} isn't in the study. If it's a setting, add it to see its pairs.")
+    out.end_line(write)
+  }
+}
+
+// Adds the first `count` estimates. A row is the same however many are shown.
+fn add_table<E>(
+  edit out: Output,
+  design: Design,
+  ranking: Ranking,
+  count: Size,
+  extra_columns: [ExtraColumn],
+  write: fn([u8]) fails E,
+) {
   places = decimal_places(ranking)
   largest = ranking.estimates[0].change
   widths: [Size; 4] = [
@@ -146,17 +176,10 @@ pub fn write_ranking<E>(
   names = names_of(design)
   next_name = Snippet(" ".repeat(widths.sum()) + or_else)
 
-  var out = Output()
-  out.add("The mean of the {design.study.trials} results is {rounded(ranking.mean, places)}.\n")
-  for column in extra_columns {
-    out.add("Column {column.name} isn't in the study. If it's a setting, add it to see its pairs.")
-    out.end_line(write)
-  }
-
   out.add("\n")
   add_cells(edit out, ["Rank", "Estimate", "Size", "Mask"], widths)
   out.add("Effect\n")
-  for i, estimate in ranking.estimates {
+  for i, estimate in ranking.estimates[..count] {
     (change, mask) = (estimate.change, estimate.mask)
     add_cells(
       edit out,
@@ -186,9 +209,6 @@ pub fn write_ranking<E>(
       out.end_line(write)
     }
   }
-
-  out.add("\n{estimate_footnote}{footnote}")
-  out.flush(write)
 }
 
 fn add_cells(edit out: Output, cells: [Text; 4], widths: [Size; 4]) {
