@@ -2,6 +2,7 @@
 import cli
 import io
 import system
+import ./advice { Advice, Request }
 import ./design { Design }
 import ./filled_sheet { Experiment, SheetReader }
 import ./planner { Effort }
@@ -15,6 +16,8 @@ type Command =
   | plan(study: cli.File, PlanOptions)      // show the masks, and which effects share them
   | sheet(study: cli.File, SheetOptions)    // print a shuffled run sheet, as CSV
   | rank(study: cli.File, sheet: cli.File)  // rank the effects, from a sheet with its results
+  // say which effects stand out, and which levels to run
+  | advise(study: cli.File, sheet: cli.File, AdviseOptions)
 
 data PlanOptions {
   effort: Effort = 1,  // search N times as long before giving up
@@ -25,9 +28,15 @@ data SheetOptions {
   seed: Int?,          // shuffle the same way as an earlier sheet
 }
 
+data AdviseOptions {
+  want: Text,   // aim for the lowest result, the highest, or the nearest to NUMBER
+  line: Text?,  // let estimates larger than this stand out, in place of judging the noise
+}
+
 Command is cli.Cli
 PlanOptions is cli.Cli
 SheetOptions is cli.Cli
+AdviseOptions is cli.Cli { want as "--want low|high|NUMBER", line as "--line NUMBER" }
 
 table Exit    | code: u8 {
   impossible  | 1
@@ -110,7 +119,20 @@ fn new_seed() -> Int {
 }
 
 // What to print. Nothing is printed until all of the input has been checked.
-type Answer = plan(Design) | sheet(Design, seed: Int) | ranking(Experiment, Ranking)
+type Answer =
+  | plan(Design)
+  | sheet(Design, seed: Int)
+  | ranking(Experiment, Ranking)
+  | advice(Experiment, Ranking, Advice)
+
+fn advise(study: cli.File, filled: cli.File, options: AdviseOptions) -> Answer {
+  request = Request.parse(options.want, options.line)
+  experiment = read_experiment(read_study(study), filled)
+  kept: List<Bool?> = experiment.design.masks.map(_ => none)
+  ranked = ranking.rank(experiment)
+  advised = advice.advise(experiment.design, ranked, request, kept)
+  :advice(experiment, ranked, advised)
+}
 
 fn run(command: Command) -> Answer {
   match command {
@@ -124,6 +146,9 @@ fn run(command: Command) -> Answer {
       ranked = ranking.rank(experiment)
       :ranking(experiment, ranked)
     }
+    :advise(study, filled, options) => advise(study, filled, options) catch advice.Refusal(e) {
+      fail Failure { exit: :bad_input, message: e.message }
+    }
   }
 }
 
@@ -133,6 +158,8 @@ fn print(answer: Answer, write: fn([u8]) fails io.Error) {
     :sheet(design, seed) => sheet.write_blank_sheet(design, seed, write)
     :ranking(experiment, ranked) =>
       report.write_ranking(experiment.design, ranked, experiment.extra_columns, write)
+    :advice(experiment, ranked, advised) =>
+      report.write_advice(experiment.design, ranked, advised, experiment.extra_columns, write)
   }
 }
 

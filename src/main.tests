@@ -2,7 +2,7 @@
 import csv
 import random { Rng }
 import server/scenarios { CommandResult, run_command, write_file }
-import ./samples { as_csv, blank_sheet, study_of }
+import ./samples { as_csv, blank_sheet, sheet_with, study_of, study_text }
 
 const oven: Str = """
   trials 8
@@ -236,7 +236,7 @@ fn run_rank(study: Str, sheet_text: Str) -> CommandResult {
   run_command("rank study sheet")
 }
 
-// A whole ranking, given all that comes before its footnotes.
+// A whole ranking or advice, given all that comes before its footnotes.
 fn ranked_as(top: Str) -> CommandResult {
   stdout = """
     {top}
@@ -464,7 +464,7 @@ test "any extra columns add just their own lines to a ranking" (seed: u32) with 
   trials = each(2, 4, 8, 32)
   masks = rng.sample(List.filled_by(trials - 1, i => u16(i + 1)), rng.between(1, 6))
   design = Design(study_of(trials, masks.size), masks)
-  study = "trials {trials}\n" + design.study.settings.map(own => "setting {own.name}\n").join("")
+  study = study_text(design.study)
   var rows = csv.rows(blank_sheet(design, seed), ',')
   for edit row in rows[1..] { row[row.size - 1] = "{rng.below(20)}" }
   plain = as_csv(rows)
@@ -528,5 +528,278 @@ test "a row with only a note is refused" with scenarios {
   with_tool(() => {
     expect run_rank(four_settings, "{two_days},,,,,,,Checked by Sato\n")
       == refused(2, `sheet: line 10: the trial has to be from 1 to 8, and not ""`)
+  })
+}
+
+fn run_advise(study: Str, sheet_text: [u8], options: Str) -> CommandResult {
+  write_file("study", study)
+  write_file("sheet", sheet_text)
+  run_command("advise study sheet {options}")
+}
+
+const lids: Str = embed "../examples/lids.txt"
+const lids_results: [u8] = embed "../examples/lids-results.csv"
+
+test "advise shows what stands out, and the best levels" with scenarios {
+  expected = """
+    The mean of the 32 results is 1.187.
+    Estimates larger than 0.055 stand out: 4 of 31.
+
+    Rank  Estimate  Size              Mask   Effect
+       1    -0.489  ################  10000  Cooling time
+       2    +0.321  ##########        00001  Mold temperature
+       3    -0.191  ######            10001  Mold temperature × Cooling time (suspected)
+                                               or Hold pressure × Regrind
+                                               or Back pressure × Drying time
+                                               or Screw speed × Gate
+       4    -0.151  #####             00010  Hold pressure
+
+    Best levels:
+      Melt temperature: 220 °C or 240 °C
+      Mold temperature: 40 °C
+      Injection speed: 50 mm/s or 80 mm/s
+      Hold pressure: 60 MPa
+      Hold time: 3 s or 6 s
+      Cooling time: 20 s
+      Back pressure: 5 MPa or 10 MPa
+      Screw speed: 60 rpm or 100 rpm
+      Drying time: 2 h or 4 h
+      Regrind: none or one fifth
+      Gate: narrow or wide
+      Resin lot: old or new
+
+    The predicted result is 0.802. Run these levels to confirm it.
+    """
+  with_tool(() => {
+    expect run_advise(lids, lids_results, "--want low") == ranked_as(expected)
+  })
+}
+
+const welds: Str = """
+  trials 16
+  setting Current | weak | strong
+  setting Time | short | long
+  setting Force | light | heavy
+  setting Tip | flat | domed
+  setting Coating | bare | zinc
+  pair Current * Time
+  """
+
+const weld_results: Str = """
+  run,trial,Current,Time,Force,Tip,Coating,result,Day
+  1,1,strong,long,heavy,domed,zinc,521,Monday
+  2,4,weak,short,heavy,domed,zinc,418,Monday
+  3,12,weak,short,heavy,flat,bare,415,Monday
+  4,16,weak,short,light,flat,zinc,431,Tuesday
+  5,2,weak,long,heavy,domed,bare,464,Monday
+  6,14,weak,long,light,flat,bare,531,Tuesday
+  7,13,strong,long,light,flat,zinc,526,Tuesday
+  8,3,strong,short,heavy,domed,bare,515,Monday
+  9,8,weak,short,light,domed,bare,421,Tuesday
+  10,6,weak,long,light,domed,zinc,524,Tuesday
+  11,9,strong,long,heavy,flat,bare,524,Monday
+  12,7,strong,short,light,domed,zinc,588,Tuesday
+  13,11,strong,short,heavy,flat,zinc,518,Monday
+  14,15,strong,short,light,flat,bare,592,Tuesday
+  15,10,weak,long,heavy,flat,zinc,470,Monday
+  16,5,strong,long,light,domed,bare,524,Tuesday
+  """
+
+const weld_advice: Str = """
+  The mean of the 16 results is 498.9.
+  Column "Day" isn't in the study. If it's a setting, add it to see its pairs.
+  Estimates larger than 5.7 stand out: 5 of 15.
+
+  Rank  Estimate  Size              Mask  Effect
+     1     +79.3  ################  0001  Current
+     2     -52.8  ###########       0011  Current × Time (suspected)
+     3     -36.5  #######           0100  Force
+                                            or column "Day"
+     4     +30.5  ######            0111  Tip × Coating
+     5     +23.3  #####             0010  Time
+
+  Rank 4 isn't used, as it has no setting or suspected pair.
+
+  Best levels:
+    Current: strong
+    Time: short
+    Force: light
+    Tip: flat or domed
+    Coating: bare or zinc
+
+  The predicted result is 571.5. Run these levels to confirm it.
+  """
+
+test "a suspected pair can outweigh a setting, and another pair isn't used" with scenarios {
+  with_tool(() => {
+    expect run_advise(welds, weld_results, "--want high") == ranked_as(weld_advice)
+  })
+}
+
+test "naming a pair puts its estimate to use, with the same sheet" with scenarios {
+  expected = weld_advice
+    .replace("Tip × Coating", "Tip × Coating (suspected)")
+    .replace("Rank 4 isn't used, as it has no setting or suspected pair.\n\n", "")
+    .replace("flat or domed", "flat")
+    .replace("bare or zinc", "bare")
+    .replace("571.5", "586.8")
+  with_tool(() => {
+    expect run_advise("{welds}\npair Tip * Coating", weld_results, "--want high")
+      == ranked_as(expected)
+  })
+}
+
+const cuts: Str = """
+  trials 8
+  setting Feed | slow | fast
+  setting Blade | old | new
+  setting Clamp
+  pair Feed * Blade
+  """
+
+// The results are in the order of the runs, with spaces between them.
+fn cut_results(results: Str) -> Text {
+  runs = """
+    1,1,fast,new,high
+    2,2,slow,new,high
+    3,6,slow,new,low
+    4,8,slow,old,low
+    5,7,fast,old,low
+    6,4,slow,old,high
+    7,5,fast,new,low
+    8,3,fast,old,high
+    """
+  var text = "run,trial,Feed,Blade,Clamp,result\n"
+  for i, result in results.words().list() { text.add("{runs.lines()[i]},{result}\n") }
+  text
+}
+
+test "advise comes nearest to a number, and a tie goes to the first low level" with scenarios {
+  filled = cut_results("11.4 11.0 9.6 9.2 9.6 10.6 10.0 11.0")
+  expected = """
+    The mean of the 8 results is 10.30.
+    Estimates larger than 0 stand out: 3 of 7.
+
+    Rank  Estimate  Size              Mask  Effect
+       1     +1.40  ################  100   Clamp
+       2     +0.40  #####             001   Feed
+       3     +0.40  #####             010   Blade
+
+    Best levels:
+      Feed: slow
+      Blade: new
+      Clamp: high
+
+    The predicted result is 11.00. Run these levels to confirm it.
+    """
+  with_tool(() => {
+    expect run_advise(cuts, filled, "--want 11.1 --line 0") == ranked_as(expected)
+
+    // 11.2 is just halfway to the next prediction.
+    expect run_advise(cuts, filled, "--want 11.2 --line 0") == ranked_as(expected)
+    expect run_advise(cuts, filled, "--want 11.20000000000000000001 --line 0")
+      == ranked_as(expected.replace("slow", "fast").replace("11.00", "11.40"))
+  })
+}
+
+test "with under 8 trials a line is needed, and an estimate on it isn't shown" with scenarios {
+  study = "trials 4\nsetting Heat\nsetting Time | short | long\npair Heat * Time\n"
+  filled = """
+    run,trial,Heat,Time,result
+    1,1,high,long,2.65
+    2,3,high,short,1.65
+    3,4,low,short,2.35
+    4,2,low,long,1.35
+    """
+  expected = """
+    The mean of the 4 results is 2.00.
+    Estimates larger than 0.3 stand out: 1 of 3.
+
+    Rank  Estimate  Size              Mask  Effect
+       1     +1.00  ################  11    Heat × Time (suspected)
+
+    Best levels:
+      Heat: low
+      Time: long
+
+    The predicted result is 1.50. Run these levels to confirm it.
+    """
+  with_tool(() => {
+    expect run_advise(study, filled, "--want low --line 0.3") == ranked_as(expected)
+    expect run_advise(study, filled, "--want -5 --line ' +30E-2 '")
+      == ranked_as(expected.replace("0.3", "+30E-2"))
+    expect run_advise(study, filled, "--want low")
+      == refused(2, "the noise can't be judged, as there are fewer than 8 trials. Give --line")
+  })
+}
+
+test "if nothing stands out, there's no table, and any levels will do" with scenarios {
+  filled = cut_results("10.2 9.9 10.3 10.0 10.1 10.6 9.7 10.4")
+  expected = """
+    The mean of the 8 results is 10.150.
+    Estimates larger than 0.700 stand out: 0 of 7.
+
+    Best levels:
+      Feed: slow or fast
+      Blade: old or new
+      Clamp: low or high
+
+    The predicted result is 10.150. Run these levels to confirm it.
+    """
+  with_tool(() => {
+    expect run_advise(cuts, filled, "--want low") == ranked_as(expected)
+  })
+}
+
+test "a worked-out line of 0 is refused" with scenarios {
+  with_tool(() => {
+    expect run_advise(cuts, cut_results("1 1 0 0 0 0 0 0"), "--want low")
+      == refused(2, "the noise can't be judged, as too many estimates are 0. Give --line")
+  })
+}
+
+test "25 settings to choose are refused" with scenarios {
+  design = Design(study_of(32, 25), [
+    1, 2, 5, 8, 16, 30, 15, 19, 11, 12, 6, 13, 27, 24, 31, 3, 28, 17, 18, 20, 7, 9, 26, 21, 22,
+  ])
+  results = [
+    325, 156, 150, 159, 154, 149, 149, 150, 173, 160, 144, 133, 136, 151, 165, 186, 118, 105, 161,
+    182, 161, 156, 190, 167, 142, 173, 103, 216, 167, 190, 170, 159,
+  ]
+  filled = sheet_with(design, results.map(result => "{result}"))
+  with_tool(() => {
+    expect run_advise(study_text(design.study), filled, "--want high --line 0") == refused(
+      2,
+      "there are 25 settings to choose, and the most is 24. Raise --line, or keep some with --keep",
+    )
+  })
+}
+
+test "a missing or malformed --want or --line is refused" with scenarios {
+  with_tool(() => {
+    missing = run_advise(welds, weld_results, "")
+    expect missing.exit_code == 2 and missing.stdout == "" and missing.stderr.contains("--want")
+    for bad in ["''", "best", "LOW", "nan", "1,5", "1e61", "1e-400"] {
+      expect run_advise(welds, weld_results, "--want {bad}")
+        == refused(2, "--want has to be low, high, 0, or a number from 1e-60 to 1e60 in size")
+    }
+
+    for bad in ["''", "low", "-0.1", "inf", "1e61", "1e-400"] {
+      expect run_advise(welds, weld_results, "--want low --line {bad}")
+        == refused(2, "--line has to be 0, or a number from 1e-60 to 1e60")
+    }
+  })
+}
+
+test "advise refuses the files that rank does, in the same words" with scenarios {
+  (study, filled) = each(
+    ("{welds}\npair Tip * Door", "{weld_results}"),
+    ("{welds}", weld_results.replace("521", "")),
+    ("{welds}", weld_results.replace("2,4,weak", "2,4,strong")),
+  )
+  with_tool(() => {
+    expected = run_rank(study, filled)
+    expect expected.exit_code == 2
+    expect run_advise(study, filled, "--want low") == expected
   })
 }

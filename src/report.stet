@@ -1,11 +1,14 @@
 // The tables that people read. A large study's have a line for each of its pairs, so they're
 // written as they're made. Only the last column has names, so the others' widths are known
 // beforehand.
+import ./advice { Advice }
 import ./design { Design, Effect }
 import ./extra_column { ExtraColumn }
 import ./masks { Mask }
 import ./output { Output, Snippet }
+import ./prediction { Level }
 import ./ranking { Ranking, magnitude }
+import ./study { Setting }
 
 const gap = 2  // This many spaces come between columns.
 
@@ -140,6 +143,55 @@ pub fn write_ranking<E>(
   add_table(edit out, design, ranking, ranking.estimates.size, extra_columns, write)
   out.add("\n{estimate_footnote}{footnote}")
   out.flush(write)
+}
+
+// Lists the estimates that stand out, as the ranking does, and then the best levels.
+pub fn write_advice<E>(
+  design: Design,
+  ranking: Ranking,
+  advice: Advice,
+  extra_columns: [ExtraColumn],
+  write: fn([u8]) fails E,
+) {
+  (places, count) = (decimal_places(ranking), advice.standing_out)
+  line = match advice.line {
+    :given(number) => number.typed
+    :worked_out(quarters) => rounded(ranking.from_units(quarters) / 4.0, places)
+  }
+
+  var out = Output()
+  add_summary(edit out, ranking, extra_columns, write)
+  out.add("Estimates larger than {line} stand out: {count} of {ranking.estimates.size}.\n")
+  if count > 0 {
+    add_table(edit out, design, ranking, count, extra_columns, write)
+  }
+
+  var has_unused = false
+  for i, estimate in ranking.estimates[..count] {
+    if design.important_effect(estimate.mask) is not none { continue }
+    if not replace(edit has_unused, true) { out.add("\n") }
+    out.add("Rank {i + 1} isn't used, as it has no setting or suspected pair.")
+    out.end_line(write)
+  }
+
+  out.add("\nBest levels:\n")
+  for i, setting in design.study.settings {
+    out.add("  {setting.name}: {level_text(setting, advice.best.levels[i])}")
+    out.end_line(write)
+  }
+
+  predicted = rounded(ranking.from_units(advice.best.prediction), places)
+  out.add("\nThe predicted result is {predicted}. Run these levels to confirm it.\n")
+  out.add("\n{estimate_footnote}{footnote}")
+  out.flush(write)
+}
+
+fn level_text(setting: Setting, level: Level) -> Text {
+  match level {
+    :chosen(is_high) => if is_high { setting.high } else { setting.low }
+    :kept(is_high) => "{if is_high { setting.high } else { setting.low }} (kept)"
+    :either => "{setting.low} or {setting.high}"
+  }
 }
 
 fn add_summary<E>(

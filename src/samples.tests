@@ -94,3 +94,20 @@ pub fn experiment_with(design: Design, estimates: [Int]) -> Experiment {
   walsh.transform(edit doubled)
   Experiment { design, results: doubled.map(total => F64(total) / 2.0) }
 }
+
+// Returns the file for a study that came from `study_of`.
+pub fn study_text(study: Study) -> Text {
+  "trials {study.trials}\n"
+    + study.settings.map(setting => "setting {setting.name}\n").join("")
+    + study.pairs.map(pair => "pair {name_of(pair.first)} * {name_of(pair.second)}\n").join("")
+}
+
+// The results are in the order of the trials' numbers.
+pub fn sheet_with(design: Design, results: [Text]) -> Text {
+  var rows = csv.rows(blank_sheet(design, 1), ',')
+  for edit row in rows[1..] {
+    row[row.size - 1] = results[(row[1].to_int() else panic("it's a trial's number")) - 1]
+  }
+
+  as_csv(rows)
+}
