@@ -5,6 +5,7 @@ import system
 import ./advice { Advice, Request }
 import ./design { Design }
 import ./filled_sheet { Experiment, SheetReader }
+import ./keep
 import ./planner { Effort }
 import ./ranking { Ranking }
 import ./report
@@ -29,14 +30,18 @@ data SheetOptions {
 }
 
 data AdviseOptions {
-  want: Text,   // aim for the lowest result, the highest, or the nearest to NUMBER
+  want: Text,  // aim for the lowest result, the highest, or the nearest to NUMBER
   line: Text?,  // let estimates larger than this stand out, in place of judging the noise
+  keep: List<cli.AnyText>,  // hold a setting at a level, as in "Gate | wide"
 }
 
 Command is cli.Cli
 PlanOptions is cli.Cli
 SheetOptions is cli.Cli
-AdviseOptions is cli.Cli { want as "--want low|high|NUMBER", line as "--line NUMBER" }
+
+AdviseOptions is cli.Cli {
+  want as "--want low|high|NUMBER", line as "--line NUMBER", keep as "--keep NAME|LEVEL"
+}
 
 table Exit    | code: u8 {
   impossible  | 1
@@ -128,7 +133,7 @@ type Answer =
 fn advise(study: cli.File, filled: cli.File, options: AdviseOptions) -> Answer {
   request = Request.parse(options.want, options.line)
   experiment = read_experiment(read_study(study), filled)
-  kept: List<Bool?> = experiment.design.masks.map(_ => none)
+  kept = keep.kept_levels(experiment.design.study, options.keep.map(typed => typed.text()))
   ranked = ranking.rank(experiment)
   advised = advice.advise(experiment.design, ranked, request, kept)
   :advice(experiment, ranked, advised)

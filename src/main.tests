@@ -803,3 +803,60 @@ test "advise refuses the files that rank does, in the same words" with scenarios
     expect run_advise(study, filled, "--want low") == expected
   })
 }
+
+test "a kept setting stays at its level, and the others are chosen to suit it" with scenarios {
+  expected = """
+    The mean of the 16 results is 498.9.
+    Column "Day" isn't in the study. If it's a setting, add it to see its pairs.
+    Estimates larger than 5.7 stand out: 5 of 15.
+
+    Rank  Estimate  Size              Mask  Effect
+       1     +79.3  ################  0001  Current
+       2     -52.8  ###########       0011  Current × Time (suspected)
+       3     -36.5  #######           0100  Force
+                                              or column "Day"
+       4     +30.5  ######            0111  Tip × Coating
+       5     +23.3  #####             0010  Time
+
+    Rank 4 isn't used, as it has no setting or suspected pair.
+
+    Best levels:
+      Current: weak (kept)
+      Time: long
+      Force: light
+      Tip: domed (kept)
+      Coating: bare or zinc
+
+    The predicted result is 515.5. Run these levels to confirm it.
+    """
+  with_tool(() => {
+    expect run_advise(welds, weld_results, "--want high --keep 'current | WEAK' --keep 'Tip|domed'")
+      == ranked_as(expected)
+  })
+}
+
+test "a --keep can be typed just as the study was" with scenarios {
+  study = welds.replace("Tip | flat", "-電極\u{3000}形｜É＊2")
+  filled = weld_results.replace("Tip", "-電極 形").replace("flat", "É*2")
+  with_tool(() => {
+    advised = run_advise(study, filled, "--want high --keep '-電極\u{3000}形｜é＊2\u{3000}'")
+    expect advised.stdout.lines().has("  -電極 形: É*2 (kept)")
+  })
+}
+
+test "a --keep that's malformed, unknown or repeated is refused by name" with scenarios {
+  (keeps, message) = each(
+    ("Tip", `expected "NAME | LEVEL", and not "Tip"`),
+    ("'Tip | '", `expected "NAME | LEVEL", and not "Tip | "`),
+    ("'|flat'", `expected "NAME | LEVEL", and not "|flat"`),
+    ("'Tip|flat|domed'", `expected "NAME | LEVEL", and not "Tip|flat|domed"`),
+    ("'Day | Monday'", `no setting is named "Day"`),
+    ("'Tip | high'", `Tip has to be "flat" or "domed", and not "high"`),
+    ("'Tip | flat' --keep 'TIP | domed'", `"Tip" is kept twice`),
+    ("'Tip | flat' --keep 'Tip | flat'", `"Tip" is kept twice`),
+  )
+  with_tool(() => {
+    expect run_advise(welds, weld_results, "--want low --keep {keeps}")
+      == refused(2, "--keep: {message}")
+  })
+}

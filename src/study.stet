@@ -80,12 +80,16 @@ fn is_line_break(c: Char) -> Bool {
   c is '\r' | '\u{b}' | '\u{c}' | '\u{85}' | '\u{2028}' | '\u{2029}'
 }
 
+// Japanese keyboards type the full-width forms of the separators.
+pub fn with_plain_separators(text: Str) -> Text {
+  text.replace("\t", " ").replace("\u{3000}", " ").replace("｜", "|").replace("＊", "*")
+}
+
 fn Draft.add_line(edit self, text: Str, line: Int) {
   if text.chars.any(is_line_break) { fail mistake(line, "a line has to end in LF or CR LF") }
   if text.is_empty() or text.starts_with("#") { return }
 
-  // Japanese keyboards type the full-width forms of the separators.
-  plain = text.replace("\t", " ").replace("\u{3000}", " ").replace("｜", "|").replace("＊", "*")
+  plain = with_plain_separators(text)
   if plain.chars.any(c => c.is_unsafe_to_print()) {
     fail mistake(line, "it has a control character")
   }
