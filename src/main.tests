@@ -2,7 +2,11 @@
 import csv
 import random { Rng }
 import server/scenarios { CommandResult, run_command, write_file }
-import ./samples { as_csv, blank_sheet, sheet_with, study_of, study_text }
+import ./reference_advice { expected_advice }
+import ./samples {
+  all_pairs, as_csv, blank_sheet, experiment_with, has_no_collision, sheet_with, study_of,
+  study_text,
+}
 
 const oven: Str = """
   trials 8
@@ -858,5 +862,50 @@ test "a --keep that's malformed, unknown or repeated is refused by name" with sc
   with_tool(() => {
     expect run_advise(welds, weld_results, "--want low --keep {keeps}")
       == refused(2, "--keep: {message}")
+  })
+}
+
+fn random_design(trials: Int, edit rng: Rng) -> Design {
+  masks = rng.sample(List.filled_by(trials - 1, i => u16(i + 1)), rng.between(1, 7))
+  var pairs = List<(Int, Int)>()
+  for pair in rng.sample(all_pairs(masks.size), rng.below(12)) {
+    if has_no_collision(study_of(trials, masks.size, pairs + [pair]), masks) { pairs.push(pair) }
+  }
+
+  Design(study_of(trials, masks.size, pairs), masks)
+}
+
+test "advise prints what a slow reading of the ranking gives" (seed: u32) with scenarios {
+  var rng = random.new(seed)
+  trials = each(4, 8, 32)
+  design = random_design(trials, edit rng)
+
+  // There are few sizes, so ties are common, and so are estimates on the line.
+  estimates =
+    List.filled_by(trials - 1, _ => rng.between(-3, 3) * if rng.chance(0.4) { 7 } else { 1 })
+  results = experiment_with(design, estimates).results.map(result => 500.0 + result)
+  (study, filled) =
+    (study_text(design.study), sheet_with(design, results.map(result => "{result}")))
+
+  near = F64(rng.between(1960, 2040)) / 4.0
+  (want, target) = rng.choice<(Text, F64)>([("low", -1e6), ("high", 1e6), ("{near}", near)])
+    else panic("there are three")
+  line = if rng.chance(0.5) { some(F64(rng.below(16)) / 2.0) } else { none }
+  kept = design.masks.map(_ => if rng.chance(0.25) { some(rng.chance(0.5)) } else { none })
+  var options = "--want {want}"
+  if line is some(given) { options.add(" --line {given}") }
+  for i, setting in design.study.settings {
+    if kept[i] is some(high) {
+      options.add(" --keep '{setting.name}|{if high { "high" } else { "low" }}'")
+    }
+  }
+
+  with_tool(() => {
+    advised = run_advise(study, filled, options)
+    why = if trials < 8 { "there are fewer than 8 trials" } else { "too many estimates are 0" }
+    match expected_advice(design, results, run_rank(study, filled).stdout, target, line, kept) {
+      some(stdout) => expect advised == CommandResult { stdout }
+      none => expect advised == refused(2, "the noise can't be judged, as {why}. Give --line")
+    }
   })
 }
