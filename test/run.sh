@@ -70,6 +70,29 @@ expect_refused '$2 == 65536 { again = $0 } 1; END { print again }' 'trial 65536 
 expect_refused '$2 == 50000 { $42 = ($42 == "low" ? "high" : "low") } 1' \
   "S40 isn't at the level that was planned for trial 50000"
 
+# The most settings to choose, with all of their pairs, in the most trials. A result is the square of
+# how many settings are as in one pattern, which has just every third one high.
+study 65536 25 25 > study
+expect_exit 0 "$PROGRAM" sheet study
+awk -F, 'NR == 1 { print; next } {
+  same = 0
+  for (i = 1; i <= 25; i++) same += (($(i + 2) == "high") == (i % 3 == 0))
+  print $0 same * same
+}' out > filled
+expect_exit 2 "$PROGRAM" advise study filled --want high --line 0
+expect_text err '25 settings to choose'
+[ ! -s out ]
+expect_exit 0 timeout 10 "$PROGRAM" advise study filled --want high --line 0 --keep 'S7 | high'
+expect_text out 'stand out: 325 of 65535.'
+expect_text out 'S7: high (kept)'
+expect_text out 'The predicted result is 576.0.'
+[ "$(sed -n 's/^  S\(.*\): high$/\1/p' out | paste -s -d ' ' -)" = '3 6 9 12 15 18 21 24' ]
+
+# Millions of choices tie at 144, with 12 settings as in the pattern. The first has the late ones wrong.
+expect_exit 0 timeout 10 "$PROGRAM" advise study filled --want 150 --line 0 --keep 'S7 | high'
+expect_text out 'The predicted result is 144.0.'
+[ "$(sed -n 's/^  S\(.*\): high$/\1/p' out | paste -s -d ' ' -)" = '20 22 23 25' ]
+
 # 256 trials hold all the pairs of 17 settings and not of 18, but showing that takes too long.
 study 256 18 18 > hard
 expect_exit 4 "$PROGRAM" plan hard
