@@ -4,7 +4,7 @@ import ./design { Design }
 import ./noise
 import ./number { Number }
 import ./prediction { Best, Term }
-import ./ranking { Estimate, Ranking }
+import ./ranking { Estimate, Ranking, is_largest_first }
 
 pub type Want = low | high | near(Number)
 
@@ -39,6 +39,14 @@ fn parse_line(text: Str) -> Number {
 
 // `kept` has an item for each setting, which is true if it's kept high.
 pub fn advise(design: Design, ranking: Ranking, request: Request, kept: [Bool?]) -> Advice {
+  proved require is_largest_first(ranking.estimates)
+  claim if succeeds and request.line is some(given) { result.line == :given(given) }
+  claim if succeeds {
+    every i, estimate in ranking.estimates {
+      (i < result.standing_out) == noise.is_above(estimate, result.line.in_quarters(ranking))
+    }
+  }
+
   line = line_for(request, ranking)
   standing_out = noise.count_above(ranking, line.in_quarters(ranking))
   terms = used_terms(design, ranking.estimates[..standing_out])

@@ -1,6 +1,6 @@
 // The line above which an estimate stands out from the noise. A line is in quarters of the
 // ranking's unit, so that it's a whole number.
-import ./ranking { Estimate, Ranking }
+import ./ranking { Estimate, Ranking, is_largest_first }
 
 pub const min_trials = 8
 
@@ -16,8 +16,17 @@ pub fn work_out_line(ranking: Ranking) -> i128 {
   line
 }
 
+// An estimate is twice its contrast, and has four quarters to a unit.
+pub spec fn is_above(estimate: Estimate, line: Int) -> Bool {
+  4 * (2 * estimate.contrast).abs() > line
+}
+
 // The estimates that stand out are the first ones.
 pub fn count_above(ranking: Ranking, line: i128) -> Size {
+  proved require is_largest_first(ranking.estimates)
+  claim result <= ranking.estimates.size
+  claim every i, estimate in ranking.estimates { (i < result) == is_above(estimate, line) }
+
   ranking.estimates.partition_point(estimate => size_in_quarters(estimate) > line)
 }
 

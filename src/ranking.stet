@@ -43,6 +43,8 @@ pub fn rank(experiment: Experiment) -> Ranking {
     every i in 0..j { outranks(numbers, result.estimates[i].mask, later.mask) }
   }
 
+  claim is_largest_first(result.estimates)
+
   power = power_for(experiment.results)
   scale = ten_to(power)
   var contrasts = whole_numbers(experiment.results, scale)
@@ -59,6 +61,12 @@ pub fn rank(experiment: Experiment) -> Ranking {
     }),
     total: contrasts[0],
     power,
+  }
+}
+
+pub spec fn is_largest_first(estimates: [Estimate]) -> Bool {
+  every j, later in estimates {
+    every i in 0..j { estimates[i].contrast.abs() >= later.contrast.abs() }
   }
 }
 
