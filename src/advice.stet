@@ -47,6 +47,11 @@ pub fn advise(design: Design, ranking: Ranking, request: Request, kept: [Bool?])
     }
   }
 
+  claim if succeeds {
+    used = used_terms(design, ranking.estimates[..result.standing_out])
+    prediction.is_best(result.best, ranking.total, used, kept, request.want.goal(ranking))
+  }
+
   line = line_for(request, ranking)
   standing_out = noise.count_above(ranking, line.in_quarters(ranking))
   terms = used_terms(design, ranking.estimates[..standing_out])
@@ -90,7 +95,18 @@ fn Want.goal(self, ranking: Ranking) -> Goal {
 }
 
 fn used_terms(design: Design, standing_out: [Estimate]) -> List<Term> {
+  claim every highs: List<Bool> {
+    prediction.predicted(0, result, highs)
+      == standing_out.sum(estimate => share(estimate, design, highs))
+  }
+
   standing_out.filter_map(estimate => {
     design.important_effect(estimate.mask).map(effect => Term { effect, half: estimate.contrast })
   })
+}
+
+// What an estimate that stands out adds to the prediction for some levels.
+spec fn share(estimate: Estimate, design: Design, highs: [Bool]) -> Int {
+  effect = design.important_effect(estimate.mask) else return 0
+  if prediction.is_high_with(effect, highs) { estimate.contrast } else { -estimate.contrast }
 }

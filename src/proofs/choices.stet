@@ -46,10 +46,13 @@ pub spec fn total_from(at: Int, settings: [Weights], levels: [Bool]) -> Int {
   decreases settings.size - at
 
   if at < 0 or at >= settings.size { return 0 }
-  plus_if(is_high_in(levels, at), settings[at].own + signed_sum(settings[at].pairs, levels))
-    + total_from(at + 1, settings, levels)
+  settings[at].share(at, levels) + total_from(at + 1, settings, levels)
 }
 
-proof fn later_levels_are_ignored(weights: [i128], a: [Bool], b: [Bool]) {
+pub spec fn Weights.share(self, at: Int, levels: [Bool]) -> Int {
+  plus_if(is_high_in(levels, at), @own + signed_sum(@pairs, levels))
+}
+
+pub proof fn later_levels_are_ignored(weights: [i128], a: [Bool], b: [Bool]) {
   claim if agree_before(weights.size, a, b) { signed_sum(weights, a) == signed_sum(weights, b) }
 }
