@@ -49,6 +49,8 @@ fn complete(start: Choice, at: Size, settings: [Weights], goal: Goal) -> Choice 
 
   if at == settings.size { return start }
   weight = settings[at].given(start.levels)
+
+  // The weight holds for every way of going on, since its pairs are all with earlier settings.
   prove every other: List<Bool> {
     if agree_before(at, start.levels, other) {
       weight == settings[at].own + signed_sum(settings[at].pairs, other)
@@ -67,11 +69,7 @@ fn Weights.given(self, levels: [Bool]) -> i128 {
   claim result == @own + signed_sum(@pairs, levels)
 
   var total = @own
-  for other, weight in @pairs {
-    invariant total == @own + signed_sum(@pairs[..other], levels)
-
-    total += signed(weight, levels[other])
-  }
+  for other, weight in @pairs { total += signed(weight, levels[other]) }
 
   total
 }

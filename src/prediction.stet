@@ -127,8 +127,6 @@ fn Model.add_setting(edit self, setting: Size, weight: i128, kept: [Bool?], open
 fn Model.add_own(edit self, at: Size, weight: i128) {
   claim every choice: List<Bool> {
     gain(old self, self, choice) == plus_if(is_high_in(choice, at), weight)
-  } by {
-    one_setting_changes(0, old @weights, @weights, at, choice)
   }
 
   @weights[at].own += weight
@@ -140,7 +138,6 @@ fn Model.add_pair(edit self, first: Size, second: Size, weight: i128) {
       == plus_if(is_high_in(choice, first) == is_high_in(choice, second), weight)
   } by {
     one_pair_changes((old @weights)[second].pairs, @weights[second].pairs, first, choice)
-    one_setting_changes(0, old @weights, @weights, second, choice)
   }
 
   @weights[second].pairs[first] += weight

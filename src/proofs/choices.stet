@@ -53,6 +53,6 @@ pub spec fn Weights.share(self, at: Int, levels: [Bool]) -> Int {
   plus_if(is_high_in(levels, at), @own + signed_sum(@pairs, levels))
 }
 
-pub proof fn later_levels_are_ignored(weights: [i128], a: [Bool], b: [Bool]) {
+proof fn later_levels_are_ignored(weights: [i128], a: [Bool], b: [Bool]) {
   claim if agree_before(weights.size, a, b) { signed_sum(weights, a) == signed_sum(weights, b) }
 }

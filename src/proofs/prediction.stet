@@ -112,27 +112,7 @@ proof fn one_pair_changes(before: [i128], after: [i128], at: Int, choice: [Bool]
     == plus_if(is_high_in(choice, at), after[at] - before[at])
 
   last = before.size - 1
-  if at < last {
-    one_pair_changes(before[..last], after[..last], at, choice)
-  } else {
-    prove before[..last] == after[..last]
-  }
-}
-
-proof fn one_setting_changes(
-  from: Int,
-  before: [Weights],
-  after: [Weights],
-  at: Int,
-  choice: [Bool],
-) {
-  require 0 <= from, 0 <= at < before.size, before.size == after.size
-  require every i, weights in before { i == at or after[i] == weights }
-  claim choices.total_from(from, after, choice) - choices.total_from(from, before, choice)
-    == if from > at { 0 } else { after[at].share(at, choice) - before[at].share(at, choice) }
-  decreases before.size - from
-
-  if from < before.size { one_setting_changes(from + 1, before, after, at, choice) }
+  if at < last { one_pair_changes(before[..last], after[..last], at, choice) }
 }
 
 proof fn same_choice_same_total(from: Int, weights: [Weights], a: [Bool], b: [Bool]) {
@@ -140,10 +120,7 @@ proof fn same_choice_same_total(from: Int, weights: [Weights], a: [Bool], b: [Bo
   claim choices.total_from(from, weights, a) == choices.total_from(from, weights, b)
   decreases weights.size - from
 
-  if from < weights.size {
-    choices.later_levels_are_ignored(weights[from].pairs, a, b)
-    same_choice_same_total(from + 1, weights, a, b)
-  }
+  if from < weights.size { same_choice_same_total(from + 1, weights, a, b) }
 }
 
 spec fn are_levels_of(levels: [Level], kept: [Bool?], open: [Size], best: Choice) -> Bool {
@@ -189,12 +166,6 @@ proof fn best_choice_wins(
   require is_in_order(open)
   require choices.holds_against(best, choice_in(highs, open), total, open.size, goal)
   claim wins_against(advised, highs, total, goal)
-
-  prove every at, setting in open {
-    if fits(highs, advised.levels, setting) {
-      agree_before(at, best.levels, choice_in(highs, open))
-    }
-  }
 }
 
 proof fn best_choice_gives_best_levels(
