@@ -88,7 +88,7 @@ expect_text out 'S7: high (kept)'
 expect_text out 'The predicted result is 576.0.'
 [ "$(sed -n 's/^  S\(.*\): high$/\1/p' out | paste -s -d ' ' -)" = '3 6 9 12 15 18 21 24' ]
 
-# Millions of choices tie at 144, with 12 settings as in the pattern. The first has the late ones wrong.
+# Millions of choices tie at 144, with 12 settings as in the pattern. The winner stays low longest.
 expect_exit 0 timeout 10 "$PROGRAM" advise study filled --want 150 --line 0 --keep 'S7 | high'
 expect_text out 'The predicted result is 144.0.'
 [ "$(sed -n 's/^  S\(.*\): high$/\1/p' out | paste -s -d ' ' -)" = '20 22 23 25' ]
