@@ -1,7 +1,10 @@
 # Notes
 
 ## Open questions
-None.
+- Is it right that `rank --height N` may show fewer than N lines, or no rank at all? The table is to
+  be cut "no shorter than it has to be", but line N can fall inside an estimate's list. Cutting there
+  would hide what that estimate could be confused with, against rules 4 and 9. So that whole rank is
+  left out: with `--height 5`, the lids example shows 2 lines.
 
 ## Rules that must always hold
 1. Each setting is high in exactly half of the trials.
@@ -22,6 +25,9 @@ None.
     levels have a better one.
 11. `advise` shows just the estimates above the line, each with the value, rank and list that `rank`
     gives it.
+12. With `--height N`, the table never has more than N lines below its heading.
+13. Those lines are the first ones of the whole table, unchanged.
+14. The output always says which ranks were left out.
 
 ## Other rules
 - The number of trials is a power of two, from 2 to 65,536.
@@ -53,6 +59,10 @@ None.
 - Every mask but 0 is ranked, even one with no setting or pair. Ties are in order of mask. `rank` has
   no test of significance.
 - An estimate or a mean whose shown digits are all 0 has no sign. Rank goes by the unrounded estimate.
+- `rank --height N` shows the most ranks, from the first on, whose whole lists fit in N lines. If
+  rank 1 doesn't fit, the table is just its heading, all the ranks are left out, and it exits with 0.
+- The N of `--height` is in ASCII digits with no commas, and may have a `+` or zeros before it. It's
+  checked before the files are read. If it's repeated, the last counts.
 - `advise` reads and refuses its files as `rank` does.
 - To work out the line, `advise` drops the sizes above 3.75 times the median size of all estimates.
   The line is 3.5 times the median of the rest. An even count's median is the mean of its middle two.
