@@ -6,6 +6,7 @@ import ./advice { Advice, Request }
 import ./design { Design }
 import ./filled_sheet { Experiment, SheetReader }
 import ./keep
+import ./page { Height }
 import ./planner { Effort }
 import ./ranking { Ranking }
 import ./report
@@ -14,9 +15,10 @@ import ./study { Study }
 
 // Plans a two-level experiment with few trials and many settings, and ranks what it finds.
 type Command =
-  | plan(study: cli.File, PlanOptions)      // show the masks, and which effects share them
-  | sheet(study: cli.File, SheetOptions)    // print a shuffled run sheet, as CSV
-  | rank(study: cli.File, sheet: cli.File)  // rank the effects, from a sheet with its results
+  | plan(study: cli.File, PlanOptions)    // show the masks, and which effects share them
+  | sheet(study: cli.File, SheetOptions)  // print a shuffled run sheet, as CSV
+  // rank the effects, from a sheet with its results
+  | rank(study: cli.File, sheet: cli.File, RankOptions)
   // say which effects stand out, and which levels to run
   | advise(study: cli.File, sheet: cli.File, AdviseOptions)
 
@@ -29,6 +31,10 @@ data SheetOptions {
   seed: Int?,          // shuffle the same way as an earlier sheet
 }
 
+data RankOptions {
+  height: Height?,  // show only the first ranks that fit in N lines
+}
+
 data AdviseOptions {
   want: Text,  // aim for the lowest result, the highest, or the nearest to NUMBER
   line: Text?,  // let estimates larger than this stand out, in place of judging the noise
@@ -38,6 +44,7 @@ data AdviseOptions {
 Command is cli.Cli
 PlanOptions is cli.Cli
 SheetOptions is cli.Cli
+RankOptions is cli.Cli
 
 AdviseOptions is cli.Cli {
   want as "--want low|high|NUMBER", line as "--line NUMBER", keep as "--keep NAME|LEVEL"
@@ -127,7 +134,7 @@ fn new_seed() -> Int {
 type Answer =
   | plan(Design)
   | sheet(Design, seed: Int)
-  | ranking(Experiment, Ranking)
+  | ranking(Experiment, Ranking, Height?)
   | advice(Experiment, Ranking, Advice)
 
 fn advise(study: cli.File, filled: cli.File, options: AdviseOptions) -> Answer {
@@ -146,10 +153,10 @@ fn run(command: Command) -> Answer {
       design = plan(read_study(study), options.effort)
       :sheet(design, options.seed else new_seed())
     }
-    :rank(study, filled) => {
+    :rank(study, filled, options) => {
       experiment = read_experiment(read_study(study), filled)
       ranked = ranking.rank(experiment)
-      :ranking(experiment, ranked)
+      :ranking(experiment, ranked, options.height)
     }
     :advise(study, filled, options) => advise(study, filled, options) catch advice.Refusal(e) {
       fail Failure { exit: :bad_input, message: e.message }
@@ -161,8 +168,8 @@ fn print(answer: Answer, write: fn([u8]) fails io.Error) {
   match answer {
     :plan(design) => report.write_plan(design, write)
     :sheet(design, seed) => sheet.write_blank_sheet(design, seed, write)
-    :ranking(experiment, ranked) =>
-      report.write_ranking(experiment.design, ranked, experiment.extra_columns, write)
+    :ranking(experiment, ranked, height) =>
+      report.write_ranking(experiment.design, ranked, experiment.extra_columns, height, write)
     :advice(experiment, ranked, advised) =>
       report.write_advice(experiment.design, ranked, advised, experiment.extra_columns, write)
   }

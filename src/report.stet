@@ -6,6 +6,7 @@ import ./design { Design, Effect }
 import ./extra_column { ExtraColumn }
 import ./masks { Mask }
 import ./output { Output, Snippet }
+import ./page { Height }
 import ./prediction { Level }
 import ./ranking { Ranking, magnitude }
 import ./study { Setting }
@@ -131,18 +132,35 @@ fn add_right(edit out: Output, cell: Str, width: Size) {
   out.add_repeated(' ', gap)
 }
 
-// Lists every estimate, with all the settings, pairs and extra columns that it could belong to.
+// Lists every estimate that fits, with all the settings, pairs and extra columns that it could
+// belong to.
 pub fn write_ranking<E>(
   design: Design,
   ranking: Ranking,
   extra_columns: [ExtraColumn],
+  height: Height?,
   write: fn([u8]) fails E,
 ) {
+  count = match height {
+    some(lines) => page.ranks_that_fit(design, ranking.estimates, extra_columns, lines)
+    none => ranking.estimates.size
+  }
+
   var out = Output()
   add_summary(edit out, ranking, extra_columns, write)
-  add_table(edit out, design, ranking, ranking.estimates.size, extra_columns, write)
+  add_table(edit out, design, ranking, count, extra_columns, write)
+  add_omitted_ranks(edit out, ranking, count)
   out.add("\n{estimate_footnote}{footnote}")
   out.flush(write)
+}
+
+// Says which ranks come after the first `shown`, if any do.
+fn add_omitted_ranks(edit out: Output, ranking: Ranking, shown: Size) {
+  next = ranking.estimates.get(shown) else return
+  (first, last) = (shown + 1, ranking.estimates.size)
+  ranks = if first == last { "Rank {last} is" } else { "Ranks {first} to {last} are" }
+  change = signed(next.change, decimal_places(ranking))
+  out.add("{ranks} left out. The next estimate is {change}.\n")
 }
 
 // Lists the estimates that stand out, as the ranking does, and then the best levels.

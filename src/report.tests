@@ -9,7 +9,7 @@ import ./walsh
 
 fn ranking_report(design: Design, ranking: Ranking, extra_columns: [ExtraColumn] = []) -> Text {
   var bytes = List<u8>()
-  write_ranking(design, ranking, extra_columns, piece => bytes.extend(piece))
+  write_ranking(design, ranking, extra_columns, none, piece => bytes.extend(piece))
   bytes.into_text() else panic("a report is text")
 }
 
