@@ -3,6 +3,7 @@ import csv
 import random { Rng }
 import server/scenarios { CommandResult, run_command, write_file }
 import ./reference_advice { expected_advice }
+import ./reference_page { expected_page }
 import ./samples {
   all_pairs, as_csv, blank_sheet, experiment_with, has_no_collision, sheet_with, study_of,
   study_text,
@@ -1042,6 +1043,30 @@ test "the other commands don't take --height" with scenarios {
     for command in ["plan oven", "sheet oven", "advise oven results --want low --line 1"] {
       expect run_command("{command} --height 5")
         == refused(2, "unknown option --height (see --help)")
+    }
+  })
+}
+
+test "at every --height, rank prints a slow cut of the whole ranking" (seed: u32) with scenarios {
+  var rng = random.new(seed)
+  trials = each(2, 4, 8, 16)
+  design = random_design(trials, edit rng)
+  results = List.filled_by(trials, _ => "{rng.between(-3, 3)}e{rng.between(-4, 4)}")
+  var rows = csv.rows(sheet_with(design, results), ',')
+  for _ in 0..rng.below(5) {
+    column = random_column(trials, edit rng)
+    rows[0].push(column.typed_heading)
+    for edit row in rows[1..] {
+      trial = row[1].to_int() else panic("it's a trial's number")
+      row.push(spellings[column.values[trial - 1]][0])
+    }
+  }
+
+  with_tool(() => {
+    whole = run_rank(study_text(design.study), as_csv(rows)).stdout
+    for height in 1..=whole.lines().size {
+      expect run_command("rank study sheet --height {height}")
+        == CommandResult { stdout: expected_page(whole, height) }
     }
   })
 }
