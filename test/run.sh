@@ -18,6 +18,10 @@ expect_text() {
   grep -qF -- "$2" "$1" || { echo "expected '$2' in $1, but got: $(cat "$1")"; exit 1; }
 }
 
+with_comma() {
+  echo "$1" | sed 's/\(.\)\(...\)$/\1,\2/'
+}
+
 # Prints a study with this many trials and settings, in which each of the first few settings is
 # suspected of interacting with all the others of those few.
 study() {
@@ -33,7 +37,7 @@ study() {
 expect_effects_found() {
   study "$@" > study
   expect_exit 0 "$PROGRAM" plan study
-  expect_text out "$1 trials keep $2 settings"
+  expect_text out "$1 trials keep $(with_comma "$2") settings"
   expect_exit 0 "$PROGRAM" sheet study
   awk -F, 'NR == 1 { print; next } { print $0 (10 + 4 * ($5 == "high") - ($3 == $4)) }' out > filled
   expect_exit 0 "$PROGRAM" rank study filled
@@ -57,6 +61,10 @@ grep -A 1 '^ *1 .* S3$' out | grep -q ' or column "Lot"$'
 [ "$(grep -c 'or column' out)" = 1 ]
 grep -vi 'column "' out | cmp - plain
 
+# With that column, rank 1 no longer fits in one line.
+expect_exit 0 "$PROGRAM" rank study noted --height 1
+grep -A 1 'Effect$' out | grep -qxF 'Ranks 1 to 65535 are left out. The next estimate is +4.00.'
+
 # Damages the last of those sheets, which is read in many pieces, with an awk program.
 expect_refused() {
   awk -F, -v OFS=, "$1" filled > damaged
@@ -69,6 +77,16 @@ expect_refused '$2 != 40000' 'trial 40000 is missing'
 expect_refused '$2 == 65536 { again = $0 } 1; END { print again }' 'trial 65536 is already on line'
 expect_refused '$2 == 50000 { $42 = ($42 == "low" ? "high" : "low") } 1' \
   "S40 isn't at the level that was planned for trial 50000"
+
+# The greatest height, on a table of two million lines. Each rank takes 1,023 of them, so 977 fit.
+expect_effects_found 2048 2046 2
+mv out whole
+expect_exit 0 "$PROGRAM" rank study filled --height 1000000
+{
+  head -n $((3 + 977 * 1023)) whole
+  echo 'Ranks 978 to 2047 are left out. The next estimate is 0.00.'
+  tail -n 5 whole
+} | cmp - out
 
 # The most settings to choose, with all of their pairs, in the most trials. A result is the square of
 # how many settings are as in one pattern, which has just every third one high.
