@@ -14,8 +14,16 @@ pub fn ranks_that_fit(
   extra_columns: [ExtraColumn],
   height: Height,
 ) -> Size {
+  claim result <= estimates.size
+  claim table_lines(design, estimates[..result], extra_columns) <= height
+  claim every more in result + 1..=estimates.size {
+    table_lines(design, estimates[..more], extra_columns) > height
+  }
+
   var lines = 0
   for i, estimate in estimates {
+    invariant lines == table_lines(design, estimates[..i], extra_columns)
+
     lines += lines_for(design, estimate.mask, extra_columns)
     if lines > height { return i }
   }
@@ -26,4 +34,12 @@ pub fn ranks_that_fit(
 // A mask with no setting or pair has a line that says so.
 fn lines_for(design: Design, mask: Mask, extra_columns: [ExtraColumn]) -> Int {
   max(1, design.effects_with(mask).size) + extra_columns.count(column => column.mask == mask)
+}
+
+// An estimate has a line of its own, and an "or" line for each further effect and each column.
+spec fn table_lines(design: Design, estimates: [Estimate], extra_columns: [ExtraColumn]) -> Int {
+  estimates.sum(estimate => {
+    further = max(0, design.effects_with(estimate.mask).size - 1)
+    1 + further + extra_columns.count(column => column.mask == estimate.mask)
+  })
 }
