@@ -14,11 +14,7 @@ pub fn ranks_that_fit(
   extra_columns: [ExtraColumn],
   height: Height,
 ) -> Size {
-  claim result <= estimates.size
-  claim table_lines(design, estimates[..result], extra_columns) <= height
-  claim every more in result + 1..=estimates.size {
-    table_lines(design, estimates[..more], extra_columns) > height
-  }
+  claim is_most_that_fit(result, design, estimates, extra_columns, height)
 
   var lines = 0
   for i, estimate in estimates {
@@ -36,8 +32,26 @@ fn lines_for(design: Design, mask: Mask, extra_columns: [ExtraColumn]) -> Int {
   max(1, design.effects_with(mask).size) + extra_columns.count(column => column.mask == mask)
 }
 
+pub spec fn is_most_that_fit(
+  count: Size,
+  design: Design,
+  estimates: [Estimate],
+  extra_columns: [ExtraColumn],
+  height: Height,
+) -> Bool {
+  count <= estimates.size
+    and table_lines(design, estimates[..count], extra_columns) <= height
+    and every more in count + 1..=estimates.size {
+      table_lines(design, estimates[..more], extra_columns) > height
+    }
+}
+
 // An estimate has a line of its own, and an "or" line for each further effect and each column.
-spec fn table_lines(design: Design, estimates: [Estimate], extra_columns: [ExtraColumn]) -> Int {
+pub spec fn table_lines(
+  design: Design,
+  estimates: [Estimate],
+  extra_columns: [ExtraColumn],
+) -> Int {
   estimates.sum(estimate => {
     further = max(0, design.effects_with(estimate.mask).size - 1)
     1 + further + extra_columns.count(column => column.mask == estimate.mask)

@@ -141,6 +141,13 @@ pub fn write_ranking<E>(
   height: Height?,
   write: fn([u8]) fails E,
 ) {
+  claim before add_table(count: shown) {
+    match height {
+      some(lines) => page.is_most_that_fit(shown, design, ranking.estimates, extra_columns, lines)
+      none => shown == ranking.estimates.size
+    }
+  }
+
   count = match height {
     some(lines) => page.ranks_that_fit(design, ranking.estimates, extra_columns, lines)
     none => ranking.estimates.size
@@ -235,6 +242,12 @@ fn add_table<E>(
   extra_columns: [ExtraColumn],
   write: fn([u8]) fails E,
 ) {
+  // `--height` relies on this count. Each line below the heading has to end by `end_line`.
+  claim if succeeds {
+    Output.end_line.calls.size
+      == page.table_lines(design, ranking.estimates[..count], extra_columns)
+  }
+
   places = decimal_places(ranking)
   largest = ranking.estimates[0].change
   widths: [Size; 4] = [
@@ -250,6 +263,9 @@ fn add_table<E>(
   add_cells(edit out, ["Rank", "Estimate", "Size", "Mask"], widths)
   out.add("Effect\n")
   for i, estimate in ranking.estimates[..count] {
+    invariant Output.end_line.calls.size
+      == page.table_lines(design, ranking.estimates[..i], extra_columns)
+
     (change, mask) = (estimate.change, estimate.mask)
     add_cells(
       edit out,
@@ -266,13 +282,20 @@ fn add_table<E>(
 
     if design.important_effect(mask) is some(:pair(_)) { out.add(" (suspected)") }
     out.end_line(write)
+    spec with_first = Output.end_line.calls.size
     for at in 1..effects.size {
+      invariant Output.end_line.calls.size == with_first + at - 1
+
       out.add_snippet(next_name)
       add_name(edit out, names, effects[at])
       out.end_line(write)
     }
 
-    for column in extra_columns {
+    spec with_effects = Output.end_line.calls.size
+    for at, column in extra_columns {
+      invariant Output.end_line.calls.size
+        == with_effects + extra_columns[..at].count(done => done.mask == mask)
+
       if column.mask != mask { continue }
       out.add_snippet(next_name)
       out.add("column {column.name}")
