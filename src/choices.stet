@@ -56,6 +56,7 @@ fn complete(start: Choice, at: Size, settings: [Weights], goal: Goal) -> Choice 
       weight == settings[at].own + signed_sum(settings[at].pairs, other)
     }
   } by {
+    // A setting has weights only for its pairs with earlier ones.
     later_levels_are_ignored(settings[at].pairs, start.levels, other)
   }
 
