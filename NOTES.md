@@ -62,7 +62,7 @@
 - `rank --height N` shows the most ranks, from the first on, whose whole lists fit in N lines. If
   rank 1 doesn't fit, the table is just its heading, all the ranks are left out, and it exits with 0.
 - The N of `--height` is in ASCII digits with no commas, and may have a `+` or zeros before it. It's
-  checked before the files are read. If it's repeated, the last counts.
+  checked before the files are read. If it's repeated, only the last is read.
 - `advise` reads and refuses its files as `rank` does.
 - To work out the line, `advise` drops the sizes above 3.75 times the median size of all estimates.
   The line is 3.5 times the median of the rest. An even count's median is the mean of its middle two.
