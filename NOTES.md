@@ -1,10 +1,7 @@
 # Notes
 
 ## Open questions
-- Is it right that `rank --height N` may show fewer than N lines, or no rank at all? The table is to
-  be cut "no shorter than it has to be", but line N can fall inside an estimate's list. Cutting there
-  would hide what that estimate could be confused with, against rules 4 and 9. So that whole rank is
-  left out: with `--height 5`, the lids example shows 2 lines.
+None.
 
 ## Rules that must always hold
 1. Each setting is high in exactly half of the trials.
