@@ -1070,3 +1070,85 @@ test "at every --height, rank prints a slow cut of the whole ranking" (seed: u32
     }
   })
 }
+
+const bakes: Str = """
+  trials 8
+  setting Heat | 180 °C | 200 °C
+  setting Time | short | long
+  setting Rack
+  pair Heat * Time
+  """
+
+// The results are in the order of the runs, with spaces between them.
+fn bake_results(results: Str) -> Text {
+  runs = """
+    1,7,200 °C,short,low
+    2,1,200 °C,long,high
+    3,4,180 °C,short,high
+    4,8,180 °C,short,low
+    5,3,200 °C,short,high
+    6,2,180 °C,long,high
+    7,5,200 °C,long,low
+    8,6,180 °C,long,low
+    """
+  var text = "run,trial,Heat,Time,Rack,result\n"
+  for i, result in results.words().list() { text.add("{runs.lines()[i]},{result}\n") }
+  text
+}
+
+test "when every estimate is 0, the mean and the prediction are shown in full" with scenarios {
+  expected = """
+    The mean of the 8 results is 100.25.
+    Estimates larger than 0.1 stand out: 0 of 7.
+
+    Best levels:
+      Heat: 180 °C or 200 °C
+      Time: short or long
+      Rack: low or high
+
+    The predicted result is 100.25. Run these levels to confirm it.
+    """
+  with_tool(() => {
+    expect run_advise(bakes, bake_results("100.25 ".repeat(8)), "--want low --line 0.1")
+      == ranked_as(expected)
+  })
+}
+
+test "huge estimates are right to their last digit" with scenarios {
+  lines = lids_results.utf8_lossy().lines().map(line => "{line}")
+  huge = "{lines[0]}\n" + lines[1..].map(line => "{line}e18\n").join("")
+  expected = """
+    The mean of the 32 results is 1187187500000000000.
+
+    Rank             Estimate  Size              Mask   Effect
+       1  -489375000000000000  ################  10000  Cooling time
+       2  +320625000000000000  ##########        00001  Mold temperature
+    Ranks 3 to 31 are left out. The next estimate is -190625000000000000.
+    """
+  with_tool(() => {
+    expect run_rank(lids, huge, "--height 2") == ranked_as(expected)
+  })
+}
+
+// The mean is 2.2375.
+const halfway_results: Str = "2.1 2.9 2.0 2.1 2.2 2.1 2.3 2.2"
+
+test "a half goes away from zero" with scenarios {
+  expected = """
+    The mean of the 8 results is 2.238.
+
+    Rank  Estimate  Size              Mask  Effect
+       1    +0.275  ################  001   Heat
+       2    +0.275  ################  010   Time
+       3    +0.225  #############     101   Heat × Rack
+       4    +0.175  ##########        011   Heat × Time (suspected)
+       5    +0.125  #######           100   Rack
+       6    +0.125  #######           110   Time × Rack
+       7    +0.125  #######           111   (noise, or three or more settings)
+    """
+  with_tool(() => {
+    expect run_rank(bakes, bake_results(halfway_results)) == ranked_as(expected)
+    expect run_rank(bakes, bake_results(halfway_results.replace("2.", "-2.")))
+      == ranked_as(expected.replace("2.238", "-2.238").replace("+", "-"))
+  })
+}
