@@ -3,6 +3,7 @@ import csv
 import random { Rng }
 import server/scenarios { CommandResult, run_command, write_file }
 import ./reference_advice { expected_advice }
+import ./reference_figure { by_hand }
 import ./reference_page { expected_page }
 import ./samples {
   all_pairs, as_csv, blank_sheet, experiment_with, has_no_collision, sheet_with, study_of,
@@ -1150,5 +1151,82 @@ test "a half goes away from zero" with scenarios {
     expect run_rank(bakes, bake_results(halfway_results)) == ranked_as(expected)
     expect run_rank(bakes, bake_results(halfway_results.replace("2.", "-2.")))
       == ranked_as(expected.replace("2.238", "-2.238").replace("+", "-"))
+  })
+}
+
+// Returns the word that follows `before` in a report, without any full stop.
+fn word_after(report: Str, before: Str) -> Text {
+  after = report.cut_text(before).1 else panic("the report says \"{before}\"")
+  (after.words().first() else panic("a word follows")).trim_suffix(".")
+}
+
+fn decimals_in(number: Str) -> Int { (number.cut('.').1 else "").size }
+
+fn twice_the_median(sorted: [Int]) -> Int {
+  sorted[(sorted.size - 1) / 2] + sorted[sorted.size / 2]
+}
+
+test "every shown number is right to its last digit" (seed: u32) with scenarios {
+  var rng = random.new(seed)
+  (trials, exponent) = (each(8, 16), each(rng.between(-60, 45), rng.between(-6, 1)))
+
+  // These have too few digits to be rounded. Each mask is a setting's, so every estimate is used.
+  (base, spread) = (rng.between(-999, 999) * 10.pow(rng.below(11)), 9 * 10.pow(rng.below(12)))
+  numbers = List.filled_by(trials, trial => {
+    base + rng.between(-spread, spread) + spread * (trial % 2 * 5 - trial / 2 % 2 * 3)
+  })
+
+  design = Design(study_of(trials, trials - 1), List.filled_by(trials - 1, i => u16(i + 1)))
+  (study, filled) =
+    (study_text(design.study), sheet_with(design, numbers.map(number => "{number}e{exponent}")))
+
+  contrasts = List
+    .filled_by(trials - 1, i => {
+      List.filled_by(trials, t => numbers[t] * (1 - ((i + 1) & t).count_ones() % 2 * 2)).sum()
+    })
+    .sorted_by(contrast => -contrast.abs())
+  sizes = contrasts.map(contrast => contrast.abs())
+  four_lines = 7 * twice_the_median(sizes.filter(size => 8 * size <= 15 * twice_the_median(sizes)))
+  highest = numbers.sum() + sizes.filter(size => 4 * size > four_lines).sum()
+
+  with_tool(() => {
+    ranked = run_rank(study, filled).stdout
+    mean = word_after(ranked, "results is")
+    places = decimals_in(mean)
+    expect mean == by_hand(numbers.sum(), trials, exponent, places)
+
+    changes = contrasts.map(contrast => by_hand(contrast, trials / 2, exponent, places, plus: "+"))
+    for i, change in changes {
+      expect word_after(ranked, "\n{"{i + 1}".pad_start(4)} ") == change
+    }
+
+    cut = run_rank(study, filled, "--height {trials / 2}").stdout
+    expect word_after(cut, "The next estimate is") == changes[1]
+
+    advised =
+      run_advise(study, filled, "--want high{if four_lines == 0 { " --line 0" } else { "" }}")
+    expect word_after(advised.stdout, "results is") == mean
+    expect word_after(advised.stdout, "predicted result is")
+      == by_hand(highest, trials, exponent, places)
+    expect word_after(advised.stdout, "larger than")
+      == if four_lines == 0 { "0" } else { by_hand(four_lines, 2 * trials, exponent, places) }
+  })
+}
+
+test "a result that never changes is shown exactly, with no needless decimals" (seed: u32)
+    with scenarios {
+  var rng = random.new(seed)
+  digits = each(1, 2, 3, rng.between(4, 13), 14)
+  number = (10 * rng.between(10.pow(digits - 1) / 10, 10.pow(digits - 1) - 1) + rng.between(1, 9))
+    * each(1, -1)
+  exponent = each(rng.between(-60, 45), rng.between(-15, 1))
+
+  // A shorter one is padded to three digits.
+  shown = by_hand(number, 1, exponent, max(0, max(3 - digits, 0) - exponent))
+  with_tool(() => {
+    filled = bake_results("{number}e{exponent} ".repeat(8))
+    expect word_after(run_rank(bakes, filled).stdout, "results is") == shown
+    advised = run_advise(bakes, filled, "--want low --line 0").stdout
+    expect word_after(advised, "predicted result is") == shown
   })
 }
