@@ -25,6 +25,8 @@ None.
 12. With `--height N`, the table never has more than N lines below its heading.
 13. Those lines are the first ones of the whole table, unchanged.
 14. The output always says which ranks were left out.
+15. Every shown mean, estimate, worked-out line and prediction is its exact value, from the rounded
+    results, rounded at the last shown digit. A half goes away from zero.
 
 ## Other rules
 - The number of trials is a power of two, from 2 to 65,536.
@@ -55,6 +57,8 @@ None.
   are rounded at the 14th digit of the largest.
 - Every mask but 0 is ranked, even one with no setting or pair. Ties are in order of mask. `rank` has
   no test of significance.
+- There are enough decimals for three digits of the largest estimate, and two of the middle one that
+  isn't 0. If every estimate is 0, there are enough for three digits of the mean, or for all it has.
 - An estimate or a mean whose shown digits are all 0 has no sign. Rank goes by the unrounded estimate.
 - `rank --height N` shows the most ranks, from the first on, whose whole lists fit in N lines. If
   rank 1 doesn't fit, the table is just its heading, all the ranks are left out, and it exits with 0.

@@ -10,7 +10,7 @@ fn ranked(estimates: [Int]) -> Ranking {
 fn judged(estimates: [Int]) -> (F64, Int) {
   all = ranked(estimates)
   line = work_out_line(all)
-  (all.from_units(line) / 4.0, count_above(all, line))
+  (F64(line) / F64(4 * all.trials() * 10.pow(all.power)), count_above(all, line))
 }
 
 test "the line is 3.5 times the median, and an estimate on it doesn't stand out" {

@@ -4,7 +4,7 @@ import ./masks { Mask }
 import ./walsh { contrast }
 
 // `change` is the mean result where the mask is high, less the mean where it's low. It's exactly
-// twice `contrast`, in the ranking's units.
+// twice `contrast`, in the ranking's units. The float only sizes its bar and the decimals.
 pub data Estimate { mask: Mask, change: F64, contrast: Int }
 
 // The estimates go from the largest change to the smallest, up or down. Ties are in order of mask.
@@ -12,9 +12,6 @@ pub data Estimate { mask: Mask, change: F64, contrast: Int }
 pub data Ranking { mean: F64, estimates: List<Estimate>, total: Int, power: Int }
 
 pub fn Ranking.trials(self) -> Int { @estimates.size + 1 }
-
-// Converts a number of units to a result, in just the way that the mean was.
-pub fn Ranking.from_units(self, units: i128) -> F64 { F64(units) / F64(@trials()) / ten_to(@power) }
 
 // The results are added up as whole numbers, so that rounding can't break a tie or make an effect
 // out of nothing. With this many digits, the total of 65,536 results still fits in an Int.

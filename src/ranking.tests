@@ -45,14 +45,6 @@ test "decimals that cancel give exactly 0, and ties go in order of mask" {
   }
 }
 
-test "the exact units convert to the very mean and estimates that are shown" (seed: Int) {
-  var rng = random.new(seed)
-  unit = each(1e-40, 1.0, 1e40)
-  ranking = ranked(List.filled_by(16, _ => unit * (rng.float() - 0.3)))
-  expect ranking.from_units(ranking.total) == ranking.mean
-  expect ranking.estimates.all(e => ranking.from_units(2 * e.contrast) == e.change)
-}
-
 test "the most trials with the most digits don't overflow" {
   result = each(9.999_999_999_999_99, -1e60, 1e-60)
   ranking = ranked(List.filled(max_trials, result))

@@ -1,6 +1,7 @@
 // What `advise` should print, worked out slowly from the text that `rank` prints. It's for whole
 // results and a few trials, so that floats are exact.
 import ./design { Design }
+import ./reference_figure { by_hand }
 
 // `target` is far off for the lowest or the highest result. Returns none if the noise can't be
 // judged.
@@ -48,8 +49,8 @@ pub fn expected_advice(
     }
   }
 
-  line_text = if given_line is none { line.to_fixed(places) } else { "{line}" }
-  predicted = predict(mean, used, best).to_fixed(places)
+  line_text = if given_line is none { figure(line, places) } else { "{line}" }
+  predicted = figure(predict(mean, used, best), places)
   parts: List<Text> = [
     "{summary}\nEstimates larger than {line_text} stand out: {count} of {results.size - 1}.\n",
     if count == 0 { "" } else { "{rows[0]}\n{shown}" },
@@ -59,6 +60,10 @@ pub fn expected_advice(
     footnote,
   ]
   parts.filter(part => part != "").join("\n")
+}
+
+fn figure(number: F64, places: Int) -> Text {
+  by_hand((number * 1024.0).to_int() else panic("it's small"), 1024, 0, places)
 }
 
 fn estimate(results: [F64], mask: Int) -> F64 {

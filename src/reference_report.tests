@@ -5,6 +5,7 @@ import ./design { Design, Effect }
 import ./extra_column { ExtraColumn }
 import ./masks { Mask }
 import ./ranking { Ranking, magnitude }
+import ./reference_figure { by_hand }
 
 // Lists each mask that's in use, with all of its effects and the XOR that gives each pair.
 pub fn plan_report(design: Design) -> Text {
@@ -66,7 +67,7 @@ pub fn ranking_report(design: Design, ranking: Ranking, extra_columns: [ExtraCol
   for i, estimate in ranking.estimates {
     followers = extra_columns.filter(column => column.mask == estimate.mask)
     names = names_with(design, estimate.mask) + followers.map(column => "  or column {column.name}")
-    change = unsigned_if_zero(signed(estimate.change, places))
+    change = by_hand(estimate.contrast, design.study.trials / 2, -ranking.power, places, plus: "+")
     rows.push([
       "{i + 1}",
       change,
@@ -77,7 +78,7 @@ pub fn ranking_report(design: Design, ranking: Ranking, extra_columns: [ExtraCol
     for name in names[1..] { rows.push(["", "", "", "", name]) }
   }
 
-  mean = unsigned_if_zero(ranking.mean.to_fixed(places))
+  mean = by_hand(ranking.total, design.study.trials, -ranking.power, places)
   advice = "isn't in the study. If it's a setting, add it to see its pairs."
   "The mean of the {design.study.trials} results is {mean}.\n"
     + extra_columns.map(column => "Column {column.name} {advice}\n").join("")
@@ -101,22 +102,17 @@ fn names_with(design: Design, mask: Mask) -> List<Text> {
 }
 
 // Shows two digits of the middle estimate, which is usually about the size of the noise, and three
-// of the largest.
+// of the largest. If they're all 0, it shows the whole mean.
 fn decimal_places(ranking: Ranking) -> Int {
   changes = ranking.estimates.map(estimate => estimate.change).filter(change => change != 0.0)
   if changes.is_empty() {
-    return if ranking.mean == 0.0 { 0 } else { max(0, 2 - magnitude(ranking.mean)) }
+    if ranking.mean == 0.0 { return 0 }
+    mean = by_hand(ranking.total, ranking.estimates.size + 1, -ranking.power, 100)
+    exact = (mean.cut('.').1 else "").bytes.find_last_where(c => c != '0').map(at => at + 1) else 0
+    return max(exact, 2 - magnitude(ranking.mean))
   }
 
   max(0, max(1 - magnitude(changes[changes.size / 2]), 2 - magnitude(changes[0])))
-}
-
-fn signed(change: F64, places: Int) -> Text {
-  if change > 0.0 { "+{change.to_fixed(places)}" } else { change.to_fixed(places) }
-}
-
-fn unsigned_if_zero(shown: Str) -> Text {
-  if shown.to_float() == 0.0 { shown.trim_prefix("+").trim_prefix("-") } else { shown }
 }
 
 const longest_bar = 16

@@ -4,11 +4,12 @@
 import ./advice { Advice }
 import ./design { Design, Effect }
 import ./extra_column { ExtraColumn }
+import ./figures { Figures }
 import ./masks { Mask }
 import ./output { Output, Snippet }
 import ./page { Height }
 import ./prediction { Level }
-import ./ranking { Ranking, magnitude }
+import ./ranking { Ranking }
 import ./study { Setting }
 
 const gap = 2  // This many spaces come between columns.
@@ -166,7 +167,7 @@ fn add_omitted_ranks(edit out: Output, ranking: Ranking, shown: Size) {
   next = ranking.estimates.get(shown) else return
   (first, last) = (shown + 1, ranking.estimates.size)
   ranks = if first == last { "Rank {last} is" } else { "Ranks {first} to {last} are" }
-  change = signed(next.change, decimal_places(ranking))
+  change = Figures(ranking).of_estimate(next)
   out.add("{ranks} left out. The next estimate is {change}.\n")
 }
 
@@ -178,10 +179,10 @@ pub fn write_advice<E>(
   extra_columns: [ExtraColumn],
   write: fn([u8]) fails E,
 ) {
-  (places, count) = (decimal_places(ranking), advice.standing_out)
+  (figures, count) = (Figures(ranking), advice.standing_out)
   line = match advice.line {
     :given(number) => number.typed
-    :worked_out(quarters) => rounded(ranking.from_units(quarters) / 4.0, places)
+    :worked_out(quarters) => figures.of_quarters(quarters)
   }
 
   var out = Output()
@@ -205,7 +206,7 @@ pub fn write_advice<E>(
     out.end_line(write)
   }
 
-  predicted = rounded(ranking.from_units(advice.best.prediction), places)
+  predicted = figures.of_units(advice.best.prediction)
   out.add("\nThe predicted result is {predicted}. Run these levels to confirm it.\n")
   out.add("\n{estimate_footnote}{footnote}")
   out.flush(write)
@@ -225,7 +226,7 @@ fn add_summary<E>(
   extra_columns: [ExtraColumn],
   write: fn([u8]) fails E,
 ) {
-  mean = rounded(ranking.mean, decimal_places(ranking))
+  mean = Figures(ranking).of_units(ranking.total)
   out.add("The mean of the {ranking.trials()} results is {mean}.\n")
   for column in extra_columns {
     out.add("Column {column.name} isn't in the study. If it's a setting, add it to see its pairs.")
@@ -248,11 +249,11 @@ fn add_table<E>(
       == page.table_lines(design, ranking.estimates[..count], extra_columns)
   }
 
-  places = decimal_places(ranking)
+  figures = Figures(ranking)
   largest = ranking.estimates[0].change
   widths: [Size; 4] = [
     max("Rank".size, "{ranking.estimates.size}".size) + gap,
-    max("Estimate".size, signed(largest, places).size) + gap,
+    max("Estimate".size, figures.of_estimate(ranking.estimates[0]).size) + gap,
     max("Size".size, bar(largest, largest).size) + gap,
     mask_column_width(design),
   ]
@@ -269,7 +270,7 @@ fn add_table<E>(
     (change, mask) = (estimate.change, estimate.mask)
     add_cells(
       edit out,
-      ["{i + 1}", signed(change, places), bar(change, largest), binary(design, mask)],
+      ["{i + 1}", figures.of_estimate(estimate), bar(change, largest), binary(design, mask)],
       widths,
     )
 
@@ -316,26 +317,6 @@ const estimate_footnote: Str = """
   A pair is high where its two settings are both high or both low.
 
   """
-
-// Shows two digits of the middle estimate, which is usually about the size of the noise, and three
-// of the largest.
-fn decimal_places(ranking: Ranking) -> Int {
-  changes = ranking.estimates.map(estimate => estimate.change).filter(change => change != 0.0)
-  if changes.is_empty() {
-    return if ranking.mean == 0.0 { 0 } else { max(0, 2 - magnitude(ranking.mean)) }
-  }
-
-  max(0, max(1 - magnitude(changes[changes.size / 2]), 2 - magnitude(changes[0])))
-}
-
-fn signed(change: F64, places: Int) -> Text { rounded(change, places, plus: "+") }
-
-// A number whose shown digits are all 0 has no sign.
-fn rounded(number: F64, places: Int, plus: Str = "") -> Text {
-  digits = number.abs().to_fixed(places)
-  if digits.bytes.all(c => c is '0' | '.') { return digits }
-  if number < 0.0 { "-{digits}" } else { "{plus}{digits}" }
-}
 
 const longest_bar = 16
 

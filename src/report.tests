@@ -3,6 +3,7 @@ import random
 import unicode
 import ./filled_sheet { Experiment, Measurement }
 import ./planner
+import ./reference_figure { by_hand }
 import ./reference_report
 import ./samples { all_pairs, blank_sheet, study_of }
 import ./walsh
@@ -106,9 +107,9 @@ test "a study refuses every character that a table would have to change" {
   expect unicode.format_table([[safe]], []) == "{safe}\n"
 }
 
-fn expect_shown_as(number: F64, shown: Str, plus: Str) {
-  digits = number.abs().to_fixed((shown.cut('.').1 else "").size)
-  sign = if digits.to_float() == 0.0 { "" } else if number < 0.0 { "-" } else { plus }
+fn expect_shown_as(units: Int, ranked: Ranking, shown: Str, plus: Str) {
+  digits = by_hand(units.abs(), ranked.trials(), -ranked.power, (shown.cut('.').1 else "").size)
+  sign = if digits.to_float() == 0.0 { "" } else if units < 0 { "-" } else { plus }
   expect shown == "{sign}{digits}"
 }
 
@@ -123,9 +124,9 @@ test "a number has its sign just if one of its shown digits isn't 0" (seed: u32)
   design = Design(study_of(trials, 1), [1])
   ranked = ranking.rank(Experiment { design, results })
   lines = ranking_report(design, ranked).lines().map(line => line.words().map(word => copy word))
-  expect_shown_as(ranked.mean, lines[0][7].trim_suffix("."), plus: "")
+  expect_shown_as(ranked.total, ranked, lines[0][7].trim_suffix("."), plus: "")
   for i, estimate in ranked.estimates {
-    expect_shown_as(estimate.change, lines[3 + i][1], plus: "+")
+    expect_shown_as(2 * estimate.contrast, ranked, lines[3 + i][1], plus: "+")
     expect lines[3 + i][2..].has(binary(design, estimate.mask))
   }
 }
