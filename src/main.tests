@@ -1230,3 +1230,61 @@ test "a result that never changes is shown exactly, with no needless decimals" (
     expect word_after(advised, "predicted result is") == shown
   })
 }
+
+test "advise points out a slipped decimal point, and still uses the result" with scenarios {
+  expected = """
+    The mean of the 32 results is 1.66.
+    The result of trial 21 is far from all the others. Check it.
+    Estimates larger than 3.33 stand out: 0 of 31.
+
+    Best levels:
+      Melt temperature: 220 °C or 240 °C
+      Mold temperature: 40 °C or 60 °C
+      Injection speed: 50 mm/s or 80 mm/s
+      Hold pressure: 40 MPa or 60 MPa
+      Hold time: 3 s or 6 s
+      Cooling time: 10 s or 20 s
+      Back pressure: 5 MPa or 10 MPa
+      Screw speed: 60 rpm or 100 rpm
+      Drying time: 2 h or 4 h
+      Regrind: none or one fifth
+      Gate: narrow or wide
+      Resin lot: old or new
+
+    The predicted result is 1.66. Run these levels to confirm it.
+    """
+  with_tool(() => {
+    expect run_advise(lids, lids_results.replace("1.67", "16.7"), "--want low")
+      == ranked_as(expected)
+  })
+}
+
+const bake_days: Str = """
+  run,trial,Heat,Time,Rack,result,Day
+  1,7,200 °C,short,low,52.1,mon
+  2,1,200 °C,long,high,54.3,tue
+  3,4,180 °C,short,high,48.7,mon
+  4,8,180 °C,short,low,48.2,mon
+  5,3,200 °C,short,high,51.6,mon
+  6,2,180 °C,long,high,49.9,tue
+  7,5,200 °C,long,low,54.8,tue
+  8,6,180 °C,long,low,50.4,tue
+
+  """
+
+test "a far result comes before the extra columns, and takes none of the --height" with scenarios {
+  expected = """
+    The mean of the 8 results is 45.8.
+    The result of trial 4 is far from all the others. Check it.
+    Column "Day" isn't in the study. If it's a setting, add it to see its pairs.
+
+    Rank  Estimate  Size              Mask  Effect
+       1     +14.9  ################  001   Heat
+       2     +13.2  ##############    010   Time
+                                              or column "Day"
+    Ranks 3 to 7 are left out. The next estimate is -11.2.
+    """
+  with_tool(() => {
+    expect run_rank(bakes, bake_days.replace("48.7", "4.87"), "--height 3") == ranked_as(expected)
+  })
+}
