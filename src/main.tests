@@ -5,6 +5,7 @@ import server/scenarios { CommandResult, run_command, write_file }
 import ./reference_advice { expected_advice }
 import ./reference_figure { by_hand }
 import ./reference_page { expected_page }
+import ./reference_report
 import ./samples {
   all_pairs, as_csv, blank_sheet, experiment_with, has_no_collision, sheet_with, study_of,
   study_text,
@@ -446,14 +447,15 @@ fn with_column_lines(plain: Str, added: [AddedColumn?]) -> Text {
   }
 
   lines = plain.lines()
-  mask_at = lines[2].find_bytes("Mask") else panic("the third line is the heading")
-  indent = " ".repeat(lines[2].size - "Effect".size + 2)
-  var text = "{lines[0]}\n", mask = 0
+  blank = lines.find("") else panic("a blank line comes before the table")
+  mask_at = lines[blank + 1].find_bytes("Mask") else panic("it's the heading")
+  indent = " ".repeat(lines[blank + 1].size - "Effect".size + 2)
+  var text = "{lines[..blank].join("\n")}\n", mask = 0
   for (name, _) in named {
     text.add("Column {name} isn't in the study. If it's a setting, add it to see its pairs.\n")
   }
 
-  for i in 1..lines.size {
+  for i in blank..lines.size {
     text.add("{lines[i]}\n")
     if not lines[i].starts_with(" ") { continue }  // It isn't a row of the table.
     if lines[i][mask_at..].cut(' ').0.parse_digits(2) is some(own) { mask = Int(own) }
@@ -1286,5 +1288,39 @@ test "a far result comes before the extra columns, and takes none of the --heigh
     """
   with_tool(() => {
     expect run_rank(bakes, bake_days.replace("48.7", "4.87"), "--height 3") == ranked_as(expected)
+  })
+}
+
+test "a result is pointed out just if it's far, and no other line changes" (seed: u32)
+    with scenarios {
+  var rng = random.new(seed)
+  trials = each(4, 8, 16)
+  design = random_design(trials, edit rng)
+
+  // One or two results are put at about twice the range from the rest, above or below them.
+  (lowest, range) = (rng.between(-50, 500), rng.below(6))
+  var numbers = List.filled_by(trials, _ => lowest + rng.between(0, range))
+  for _ in 0..each(1, 2) {
+    distance = 2 * range + rng.between(-1, 2)
+    numbers[rng.below(trials)] = if rng.chance(0.5) {
+      lowest + range + distance
+    } else {
+      lowest - distance
+    }
+  }
+
+  study = study_text(design.study)
+  with_tool(() => {
+    for exponent in [-1, rng.between(-60, 50), 0] {
+      filled = sheet_with(design, numbers.map(number => "{number}e{exponent}"))
+      ranked = ranking.rank(filled_sheet.read(design.study, filled))
+      whole = reference_report.ranking_report(design, numbers, ranked, [])
+      expect run_rank(study, filled) == CommandResult { stdout: whole }
+      if exponent != 0 { continue }
+
+      (results, kept) = (numbers.map(number => F64(number)), design.masks.map<Bool?>(_ => none))
+      expect run_advise(study, filled, "--want high --line 1").stdout
+        == expected_advice(design, results, whole, 1e6, 1.0, kept)
+    }
   })
 }

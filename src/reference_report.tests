@@ -60,7 +60,13 @@ fn label(design: Design, effect: Effect, is_first: Bool) -> Text {
 }
 
 // Lists every estimate, with all the settings, pairs and extra columns that it could belong to.
-pub fn ranking_report(design: Design, ranking: Ranking, extra_columns: [ExtraColumn]) -> Text {
+// `numbers` has the results, all in one unit of any size.
+pub fn ranking_report(
+  design: Design,
+  numbers: [Int],
+  ranking: Ranking,
+  extra_columns: [ExtraColumn],
+) -> Text {
   places = decimal_places(ranking)
   largest = ranking.estimates[0].change
   var rows: List<List<Text>> = [["Rank", "Estimate", "Size", "Mask", "Effect"]]
@@ -81,10 +87,27 @@ pub fn ranking_report(design: Design, ranking: Ranking, extra_columns: [ExtraCol
   mean = by_hand(ranking.total, design.study.trials, -ranking.power, places)
   advice = "isn't in the study. If it's a setting, add it to see its pairs."
   "The mean of the {design.study.trials} results is {mean}.\n"
+    + far_lines(numbers)
     + extra_columns.map(column => "Column {column.name} {advice}\n").join("")
     + "\n"
     + unicode.format_table(rows, [:right, :right])
     + "\n{estimate_footnote}{footnote}"
+}
+
+fn far_lines(numbers: [Int]) -> Text {
+  var lines = ""
+  for trial, own in numbers {
+    others = (numbers[..trial] + numbers[trial + 1..]).sorted()
+    (lowest, highest) = (others[0], others[others.size - 1])
+    nearest = others.map(other => (own - other).abs()).sorted()[0]
+    if numbers.size >= 8
+        and (own <= lowest or own >= highest)
+        and nearest > 2 * (highest - lowest) {
+      lines.add("The result of trial {trial + 1} is far from all the others. Check it.\n")
+    }
+  }
+
+  lines
 }
 
 const estimate_footnote: Str = """

@@ -86,7 +86,8 @@ test "both reports match the reference's tables" (seed: u32) {
 
   unit = 10.0.powi(rng.between(-50, 50) / rng.between(1, 50))
   levels = rng.choice([1, 2, 1000]) else panic("there are three")
-  results = List.filled_by(trials, _ => Measurement(unit * F64(rng.below(levels) - levels / 2)))
+  numbers = List.filled_by(trials, _ => rng.below(levels) - levels / 2)
+  results = numbers.map(number => Measurement(unit * F64(number)))
   ranked = ranking.rank(Experiment { design, results })
   extra_columns = List.filled_by(rng.below(4), i => ExtraColumn {
     name: "{i + 1}",
@@ -94,7 +95,7 @@ test "both reports match the reference's tables" (seed: u32) {
   })
 
   expect ranking_report(design, ranked, extra_columns)
-    == reference_report.ranking_report(design, ranked, extra_columns)
+    == reference_report.ranking_report(design, numbers, ranked, extra_columns)
 }
 
 // So the reports can print names as they are.
@@ -124,9 +125,10 @@ test "a number has its sign just if one of its shown digits isn't 0" (seed: u32)
   design = Design(study_of(trials, 1), [1])
   ranked = ranking.rank(Experiment { design, results })
   lines = ranking_report(design, ranked).lines().map(line => line.words().map(word => copy word))
+  first_row = 1 + (lines.find_where(words => words.has("Rank")) else panic("there's a heading"))
   expect_shown_as(ranked.total, ranked, lines[0][7].trim_suffix("."), plus: "")
   for i, estimate in ranked.estimates {
-    expect_shown_as(2 * estimate.contrast, ranked, lines[3 + i][1], plus: "+")
-    expect lines[3 + i][2..].has(binary(design, estimate.mask))
+    expect_shown_as(2 * estimate.contrast, ranked, lines[first_row + i][1], plus: "+")
+    expect lines[first_row + i][2..].has(binary(design, estimate.mask))
   }
 }
