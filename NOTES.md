@@ -27,6 +27,8 @@ None.
 14. The output always says which ranks were left out.
 15. Every shown mean, estimate, worked-out line and prediction is its exact value, from the rounded
     results, rounded at the last shown digit. A half goes away from zero.
+16. A result is pointed out if and only if it's far, as README.md defines that, and pointing it out
+    changes no other line.
 
 ## Other rules
 - The number of trials is a power of two, from 2 to 65,536.

@@ -1261,6 +1261,14 @@ test "advise points out a slipped decimal point, and still uses the result" with
   })
 }
 
+test "a smaller slip, or two slips, aren't pointed out" with scenarios {
+  slipped = each(
+    lids_results.replace("1.67", "0.167"),
+    lids_results.replace("1.67", "16.7").replace("1.31", "13.1"),
+  )
+  with_tool(() => { expect run_rank(lids, slipped).stdout.lines()[1] == "" })
+}
+
 const bake_days: Str = """
   run,trial,Heat,Time,Rack,result,Day
   1,7,200 °C,short,low,52.1,mon

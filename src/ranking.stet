@@ -1,4 +1,5 @@
 // Estimates the effect of every mask from the results.
+import ./far_result
 import ./filled_sheet { Experiment, Measurement }
 import ./masks { Mask }
 import ./walsh { contrast }
@@ -9,7 +10,8 @@ pub data Estimate { mask: Mask, change: F64, contrast: Int }
 
 // The estimates go from the largest change to the smallest, up or down. Ties are in order of mask.
 // `total` is the exact mean, in *units*. A result of 1 is 10^`power` units for each trial.
-pub data Ranking { mean: F64, estimates: List<Estimate>, total: Int, power: Int }
+// `far_trial` has a result that's far from all the others, and counts from 0.
+pub data Ranking { mean: F64, estimates: List<Estimate>, total: Int, power: Int, far_trial: Size? }
 
 pub fn Ranking.trials(self) -> Int { @estimates.size + 1 }
 
@@ -41,10 +43,15 @@ pub fn rank(experiment: Experiment) -> Ranking {
   }
 
   claim is_largest_first(result.estimates)
+  claim every trial: Size {
+    (result.far_trial == trial) == far_result.is_far(numbers, trial)
+  }
 
   power = power_for(experiment.results)
   scale = ten_to(power)
-  var contrasts = whole_numbers(experiment.results, scale)
+  results = whole_numbers(experiment.results, scale)
+  far_trial = far_result.find(results)
+  var contrasts = results
   walsh.transform(edit contrasts)
 
   order = largest_first(contrasts)
@@ -58,6 +65,7 @@ pub fn rank(experiment: Experiment) -> Ranking {
     }),
     total: contrasts[0],
     power,
+    far_trial,
   }
 }
 

@@ -42,6 +42,7 @@ test "decimals that cancel give exactly 0, and ties go in order of mask" {
     estimates: [Estimate { mask: 1, change: 0.0, contrast: 0 }],
     total: 0,
     power: 0,
+    far_trial: none,
   }
 }
 
@@ -57,4 +58,11 @@ test "results are rounded at the 14th digit of the largest" {
   expect ranked([1e13, 1e13 - 0.6]).estimates[0].change == 1.0
   expect ranked([1e13, 1e13 - 0.4]).estimates[0].change == 0.0
   expect ranked([0.4, -1e13]).estimates[0].change == 1e13
+}
+
+test "a result is far by its rounded value, and exactly twice the range isn't far" {
+  (last, far_trial) = each<(F64, Size?)>((3e12, none), (3e12 + 0.04, none), (3e12 + 0.1, 7))
+  sign = each(1.0, -1.0)
+  results = [0.0, 1e12, 0.0, 0.0, 0.0, 0.0, 0.0, last].map(result => sign * result)
+  expect ranked(results).far_trial == far_trial
 }

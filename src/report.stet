@@ -228,6 +228,10 @@ fn add_summary<E>(
 ) {
   mean = Figures(ranking).of_units(ranking.total)
   out.add("The mean of the {ranking.trials()} results is {mean}.\n")
+  if ranking.far_trial is some(trial) {
+    out.add("The result of trial {trial + 1} is far from all the others. Check it.\n")
+  }
+
   for column in extra_columns {
     out.add("Column {column.name} isn't in the study. If it's a setting, add it to see its pairs.")
     out.end_line(write)
