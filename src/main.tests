@@ -1332,3 +1332,10 @@ test "a result is pointed out just if it's far, and no other line changes" (seed
     }
   })
 }
+
+test "a second column headed Run is refused" with scenarios {
+  with_tool(() => {
+    expect run_rank(bakes, bake_days.replace("Day", "Run"))
+      == refused(2, `sheet: more than one column is named "run"`)
+  })
+}
