@@ -256,3 +256,31 @@ test "a result is accepted just if it's written as 0, or is in range" (seed: u32
     }
   }
 }
+
+test "an added column is kept as an extra one, or else refused for repeating a heading" (
+  seed: u32,
+) {
+  var rng = random.new(seed), rows = small_rows()
+  if each(false, true) {
+    for edit row in rows { _ = row.remove(0) }
+  }
+
+  name = each("run", "trial", "result", "B", "runs", "Day")
+  is_repeat = rows[0].has(name)
+  letters = name.bytes
+    .map(c => "{Char(c)}")
+    .map(c => if rng.chance(0.5) { c.upper_ascii() } else { c.lower_ascii() })
+  heading = " ".repeat(rng.below(2)) + letters.join("") + "\u{3000}".repeat(rng.below(2))
+  (at, is_blank) = (rng.between(0, rows[0].size), each(false, true))
+  for i, edit row in rows {
+    row.insert(at, if i == 0 { heading } else if is_blank { "" } else { "lot {i % 2}" })
+  }
+
+  if is_repeat {
+    expect refusal(small().study, as_csv(rows)) == "more than one column is named \"{name}\""
+  } else {
+    // A lone run column is the sheet's own.
+    expect read(small().study, as_csv(rows)).extra_columns.size
+      == Int(not is_blank and name != "run")
+  }
+}
