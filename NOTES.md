@@ -46,6 +46,8 @@ None.
   byte-order mark unless it's all ASCII.
 - `rank` takes the masks from the sheet's `trial` column and levels, and doesn't search again. Rows
   and columns can be in any order.
+- A sheet needn't have a `run` column. A second one is refused, as is a second `trial`, `result` or
+  setting's column, whatever the heading's case and even if the column is blank.
 - `rank` accepts a sheet whose last line has no ending.
 - A row with only a note, such as "Checked by Sato" below the last run, is refused like any other row
   with no trial. The message gives its line.

@@ -297,10 +297,7 @@ fn find_columns(study: Study, heading: [Text]) -> Columns {
   for setting in study.settings { settings.push(find_column(positions, setting.name)) }
   result = find_column(positions, result_column)
   var roles = List.filled(heading.size, Role.note)
-  if positions.get(run_column) is some(runs) {
-    for at in runs { roles[at] = :run }
-  }
-
+  if positions.has(run_column) { roles[find_column(positions, run_column)] = :run }
   for i, at in settings { roles[at] = :setting(i) }
   (roles[trial], roles[result]) = (:trial, :result)
   notes = List.filled_by(heading.size, at => Size(at)).filter(at => roles[at] == :note)

@@ -104,10 +104,9 @@ fn find_columns(study: Study, heading: [Text]) -> Columns {
   var settings = List<Size>()
   for setting in study.settings { settings.push(find_column(positions, setting.name)) }
   result = find_column(positions, result_column)
-  known = Set.of(settings + [trial, result])
-  notes = List
-    .filled_by(heading.size, at => Size(at))
-    .filter(at => not known.has(at) and cell_key(heading[at]) != run_column)
+  var known = Set.of(settings + [trial, result])
+  if positions.has(run_column) { known.add(find_column(positions, run_column)) }
+  notes = List.filled_by(heading.size, at => Size(at)).filter(at => not known.has(at))
   Columns { count: heading.size, trial, settings, result, notes }
 }
 
