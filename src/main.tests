@@ -1339,3 +1339,26 @@ test "a second column headed Run is refused" with scenarios {
       == refused(2, `sheet: more than one column is named "run"`)
   })
 }
+
+test "a row with a negative level ends in a bare comma, where a result can be typed"
+    with scenarios {
+  expected = """
+    run,trial,Chiller,Fan,result
+    1,1,5,on,
+    2,4,"-5","off",
+    3,2,"-5","on",
+    4,3,5,off,
+
+    """
+  study = "trials 4\nsetting Chiller | -5 | 5\nsetting Fan | off | on\n"
+  with_tool(() => {
+    write_file("study", study)
+    expect run_command("sheet study --seed 1") == CommandResult { stdout: expected }
+    ranked = run_rank(study, expected.replace(",\n", ",7\n"))
+    expect ranked.stdout.starts_with("The mean of the 4 results is 7.00.")
+
+    // Sheets used to be printed with "" there.
+    earlier = expected.replace("\",\n", "\",\"7\"\n").replace(",\n", ",7\n")
+    expect run_rank(study, earlier) == ranked
+  })
+}
