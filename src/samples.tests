@@ -67,7 +67,9 @@ pub table Piece | text: Str {
   mark          | "'"
   equals        | "="
   minus         | "-"
+  at            | "@"
   comma         | ","
+  semicolon     | ";"
   quote         | "\""
   space         | " "
   zero          | "0"

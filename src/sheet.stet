@@ -61,6 +61,9 @@ fn add_row(
   edit out: Output,
 ) {
   proved require if levels is some(known) { are_columns_of(design, known.columns) }
+
+  // A result can be typed at the end of the row.
+  claim out.bytes.last() == ','
   claim if levels is some(known) {
     out.bytes
       == old out.bytes

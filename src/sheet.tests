@@ -1,3 +1,4 @@
+import ./filled_sheet
 import ./reference_sheet
 import ./samples { Piece, blank_sheet, study_of }
 import ./study { Study }
@@ -134,4 +135,22 @@ test "levels are prepared unless a cell is quoted, or isn't its level" {
   expect plain_levels(design, "1,1,'3-4,", "1,1,wide,") is not none
   expect plain_levels(design, "1,1,'3-4,\"\"", "1,1,wide,") is none
   expect plain_levels(design, "1,1,wide,", "1,1,'3-4,") is none
+}
+
+test "a blank sheet with a result typed at the end of each row is accepted" (
+  words: [List<Piece>; 6],
+  seed: Int,
+) {
+  cells = words.map(pieces => pieces.map(piece => piece.text).join(""))
+  text = "trials 4\nsetting A{cells[0]} | {cells[1]}1 | {cells[2]}2\nsetting {cells[3]}B | {cells[4]}x | {cells[5]}y"
+  study = Study.parse(text)
+  lines = blank_sheet(Design(study, [1, 2]), seed).lines().map(line => copy line)
+  var typed = "{lines[0]}\n"
+  for line in lines[1..] {
+    expect line.ends_with(",")
+    typed.add("{line}-{csv.rows(line, ',')[0][1]}.5\n")
+  }
+
+  experiment = filled_sheet.read(study, typed)
+  expect experiment.design.masks == [1, 2] and experiment.results == [-1.5, -2.5, -3.5, -4.5]
 }
