@@ -29,6 +29,8 @@ None.
     results, rounded at the last shown digit. A half goes away from zero.
 16. A result is pointed out if and only if it's far, as README.md defines that, and pointing it out
     changes no other line.
+17. A blank sheet, with a result typed at the end of each row, is accepted. Each row below its heading
+    ends in a bare comma, whatever the levels.
 
 ## Other rules
 - The number of trials is a power of two, from 2 to 65,536.

@@ -37,8 +37,11 @@ pub fn blank_sheet(design: Design, seed: Int) -> Text {
     writer.end_row()
   }
 
+  // A blank result has no quotes, even after a cell that has.
+  rows = writer.take_text().replace(",\"\"\n", ",\n")
+
   // Excel only reads a file as UTF-8 if it starts with a byte-order mark.
-  text = heading.take_text() + writer.take_text()
+  text = heading.take_text() + rows
   if text.is_ascii() { text } else { "\u{feff}{text}" }
 }
 

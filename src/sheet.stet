@@ -93,7 +93,7 @@ fn add_row(
 
 fn quoted_row(design: Design, run: Size, trial: Trial, edit writer: csv.Writer) -> Text {
   // The CSV library is given the planned cells, in order. How it quotes them isn't proved here.
-  claim csv.Writer.write_cell.calls.size == design.masks.size + 3
+  claim csv.Writer.write_cell.calls.size == design.masks.size + 2
   claim before csv.Writer.write_cell(_, cell) {
     cell.bytes == planned_cell(design, run, trial, csv.Writer.write_cell.calls.size)
   }
@@ -106,7 +106,8 @@ fn quoted_row(design: Design, run: Size, trial: Trial, edit writer: csv.Writer) 
     writer.write_cell(if is_high(design.masks[i], trial) { setting.high } else { setting.low })
   }
 
-  end_row(edit writer, "")
+  // The library would write the blank result as "" if an earlier cell has quotes.
+  end_row(edit writer) + ","
 }
 
 spec fn planned_cell(design: Design, run: Int, trial: Trial, column: Int) -> [u8] {
@@ -165,11 +166,11 @@ fn row_of(
 ) -> Text {
   for first in first_cells { writer.write_cell(first) }
   for i in 0..settings.size { writer.write_cell(cell(i)) }
-  end_row(edit writer, result)
+  writer.write_cell(result)
+  end_row(edit writer)
 }
 
-fn end_row(edit writer: csv.Writer, result: Str) -> Text {
-  writer.write_cell(result)
+fn end_row(edit writer: csv.Writer) -> Text {
   writer.end_row()
   var row = writer.take_text()
   _ = row.pop()
