@@ -1362,3 +1362,27 @@ test "a row with a negative level ends in a bare comma, where a result can be ty
     expect run_rank(study, earlier) == ranked
   })
 }
+
+test "numbers can be typed in full width, or partly so" with scenarios {
+  filled = bake_results("４．６ ＋８．９ －１．２ -0.8 ４.4 ０．３ ９．３ ５ｅ－１")
+  expected = """
+    The mean of the 8 results is 3.25.
+    Estimates larger than ０．５ stand out: 3 of 7.
+
+    Rank  Estimate  Size              Mask  Effect
+       1     +7.10  ################  001   Heat
+       2     +3.00  #######           010   Time
+       3     +1.60  ####              011   Heat × Time (suspected)
+
+    Best levels:
+      Heat: 200 °C
+      Time: short
+      Rack: low or high
+
+    The predicted result is 4.50. Run these levels to confirm it.
+    """
+  with_tool(() => {
+    expect run_advise(bakes.replace("trials 8", "trials ８"), filled, "--want ４．５ --line ０．５")
+      == ranked_as(expected)
+  })
+}
