@@ -1386,3 +1386,71 @@ test "numbers can be typed in full width, or partly so" with scenarios {
       == ranked_as(expected)
   })
 }
+
+// Puts some of the characters in their full-width forms.
+fn partly_wide(ascii: Str, edit rng: Rng) -> Text {
+  ascii.bytes
+    .map(c => {
+      "{Char.of(u32(c) + if rng.chance(0.6) { 0xfee0 } else { 0 }) else panic("it's a character")}"
+    })
+    .join("")
+}
+
+// Most are sound, but some are out of range, and some aren't numbers.
+fn random_number(edit rng: Rng) -> Text {
+  parts: List<List<Text>> = [
+    ["", "", "+", "-"],
+    ["{rng.below(1000)}", "{rng.below(100)}.{rng.below(100)}", ".{rng.below(10)}", "0", "1.2.3"],
+    ["", "", "", "e{rng.below(3)}", "E-{rng.below(3)}", "e+61", "E-400"],
+  ]
+  parts.map(choices => choices[rng.below(choices.size)]).join("")
+}
+
+test "a number means the same in any mix of widths" (seed: u32) with scenarios {
+  var rng = random.new(seed)
+  place = each("trials", "result", "want", "line")
+  plain = if place == "trials" {
+    each("8", "+008", "-8", "8.0", "12", "131072")
+  } else {
+    random_number(edit rng)
+  }
+
+  wide = partly_wide(plain, edit rng)
+  with_tool(() => {
+    [as_plain, as_wide] = [plain, wide].map(typed => {
+      run_advise(
+        if place == "trials" { bakes.replace("trials 8", "trials {typed}") } else { bakes },
+        bake_results("{if place == "result" { typed } else { "7" }} 90 -12 -8 44 3 93 5"),
+        "--want {if place == "want" { typed } else { "45" }} --line {if place == "line" { typed } else { "5" }}",
+      )
+    }) else panic("there are two")
+
+    // A given line, and a result that isn't a number, are shown as typed.
+    expect as_wide == CommandResult {
+      exit_code: as_plain.exit_code,
+      stdout: if place == "line" {
+        as_plain.stdout.replace("than {plain}", "than {wide}")
+      } else {
+        as_plain.stdout
+      },
+      stderr: as_plain.stderr.replace("\"{plain}\"", "\"{wide}\""),
+    }
+  })
+}
+
+test "other forms of digits aren't numbers, and other cells and options aren't widened"
+    with scenarios {
+  with_tool(() => {
+    for odd in ["1²", "①", "−1", "ー１", "１。５", "１，５"] {
+      expect run_rank(bakes, bake_days.replace("52.1", odd))
+        == refused(2, "sheet: line 2: the result has to be a number, and not \"{odd}\"")
+    }
+
+    expect run_rank(bakes, bake_days.replace("1,7,", "1,７,"))
+      == refused(2, `sheet: line 2: the trial has to be from 1 to 8, and not "７"`)
+    expect run_rank(bakes, bake_days.replace("1,7,200", "1,7,２００"))
+      == refused(2, `sheet: line 2: Heat has to be "180 °C" or "200 °C", and not "２００ °C"`)
+    expect run_command("sheet oven --seed １").exit_code == 2
+    expect run_command("plan oven --effort １").exit_code == 2
+  })
+}
