@@ -61,6 +61,9 @@ None.
 - `rank` refuses a study that names a pair which shares an important effect's mask on that sheet.
 - A result is 0, or from 1e-60 to 1e60 in size. So `0e-400` is accepted, and `1e-400` is refused. All
   are rounded at the 14th digit of the largest.
+- In a study's `trials`, a result, `--want` and `--line`, any digit, `+`, `-`, `.`, `e` or `E` can be in
+  full width. Look-alikes, such as `−`, `ー` and `。`, are refused. The `trial` column and the other
+  options' numbers are ASCII, and a level such as `２００` doesn't match `200`.
 - Every mask but 0 is ranked, even one with no setting or pair. Ties are in order of mask. `rank` has
   no test of significance.
 - There are enough decimals for three digits of the largest estimate, and two of the middle one that

@@ -6,6 +6,7 @@ import csv
 import unicode
 import ./design { Design }
 import ./extra_column { ExtraColumn }
+import ./full_width { plain_number }
 import ./level_record { Combination, LevelRecord, all_follow, is_low }
 import ./masks { is_high }
 import ./row_scanner { RowScanner, has_column }
@@ -348,7 +349,7 @@ fn read_result(cell: Str, line: Int) -> Measurement {
   text = unicode.trim(cell)
   if text.is_empty() { fail mistake(line, "the result is missing") }
   if parse_measurement(text) is some(measured) { return measured }
-  if text.to_float() is none {
+  if plain_number(text).to_float() is none {
     fail mistake(line, "the result has to be a number, and not \"{text}\"")
   }
 
@@ -356,10 +357,11 @@ fn read_result(cell: Str, line: Int) -> Measurement {
 }
 
 pub fn parse_measurement(text: Str) -> Measurement? {
-  measured = try Measurement.of(try text.to_float())
+  plain = plain_number(text)
+  measured = try Measurement.of(try plain.to_float())
 
   // A number that's too small for a float is parsed as 0.
-  if measured != 0.0 or is_written_as_zero(text) { measured } else { none }
+  if measured != 0.0 or is_written_as_zero(plain) { measured } else { none }
 }
 
 fn is_written_as_zero(number: Str) -> Bool {

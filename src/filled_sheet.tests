@@ -170,7 +170,7 @@ fn with_typos(text: Str, count: Size, edit rng: random.Rng) -> Text {
   var chars = text.char_list()
   for _ in 0..count {
     at = rng.below(chars.size)
-    extra = rng.choice("\",\r\n '1H\u{feff}".char_list()) else panic("there are some")
+    extra = rng.choice("\",\r\n '1１H\u{feff}".char_list()) else panic("there are some")
     if rng.chance(0.3) { chars.remove(at) } else { chars.insert(at, extra) }
   }
 

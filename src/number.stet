@@ -3,6 +3,7 @@
 import big { Integer }
 import unicode
 import ./filled_sheet { parse_measurement }
+import ./full_width { plain_number }
 import ./ranking { Ranking }
 
 // Its value is `digits` times 10^`power`.
@@ -18,7 +19,7 @@ pub fn Number.parse(text: Str) -> Number? {
     return Number { typed, digits: Integer.from_int(0), power: 0 }
   }
 
-  lower = typed.lower_ascii()
+  lower = plain_number(typed).lower_ascii()
   (mantissa, after) = lower.cut('e')
   exponent = (after else "0").to_int() else panic("a result's size is limited")
   digits = Integer.parse_decimal(mantissa.replace(".", ""), max_digits: mantissa.size)

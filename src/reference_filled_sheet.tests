@@ -143,9 +143,14 @@ fn read_level(cell: Str, setting: Setting, line: Int) -> Bool {
 fn read_result(cell: Str, line: Int) -> Measurement {
   text = unicode.trim(cell)
   if text.is_empty() { fail mistake(line, "the result is missing") }
+  var plain = copy text
+  for i, wide in "０１２３４５６７８９＋－．ｅＥ".char_list() {
+    plain = plain.replace("{wide}", "0123456789+-.eE"[i..i + 1])
+  }
+
   number =
-    text.to_float() else fail mistake(line, "the result has to be a number, and not \"{text}\"")
-  if number == 0.0 and not text.lower_ascii().cut('e').0.bytes.all(c => "+-.0".has(c)) {
+    plain.to_float() else fail mistake(line, "the result has to be a number, and not \"{text}\"")
+  if number == 0.0 and not plain.lower_ascii().cut('e').0.bytes.all(c => "+-.0".has(c)) {
     fail mistake(line, "the result is too large or too small")
   }
 

@@ -33,7 +33,9 @@ spec fn has_number(cell: [u8], number: Int) -> Bool {
 spec fn has_result(cell: [u8], measured: F64) -> Bool {
   opaque
 
-  is_text(cell) and unicode.trim(cell).to_float() is some(n) and identical(n, measured)
+  is_text(cell)
+    and plain_number(unicode.trim(cell)).to_float() is some(n)
+    and identical(n, measured)
 }
 
 spec fn has_level(cell: [u8], setting: Setting, high: Bool) -> Bool {
