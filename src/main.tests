@@ -1454,3 +1454,13 @@ test "other forms of digits aren't numbers, and other cells and options aren't w
     expect run_command("plan oven --effort １").exit_code == 2
   })
 }
+
+test "an ASCII minus before a full-width digit isn't taken for an option" with scenarios {
+  with_tool(() => {
+    expected = run_advise(bakes, bake_days, "--want -.5 --line 0").stdout
+    expect run_advise(bakes, bake_days, "--want -．５ --line -０")
+      == CommandResult { stdout: expected.replace("than 0", "than -０") }
+    expect run_advise(bakes, bake_days, "--want -．８e＋６１")
+      == refused(2, "--want has to be low, high, 0, or a number from 1e-60 to 1e60 in size")
+  })
+}
