@@ -80,6 +80,7 @@ None.
   differ. So a setting in a used effect is chosen, and counts toward the 24, even if its effects cancel.
 - The NUMBER of `--want` or `--line` is written and limited like a result, but isn't rounded.
   Comparisons and ties go by its exact value, and those of the rounded results.
+- `--want`, `--line` and `--keep` take the next argument as their value, even if it starts with a dash.
 - A given line is shown as typed, without any spaces around it. A worked-out line and the prediction
   are shown as the mean is.
 - `--want` takes `low` and `high` in lower case only. If it or `--line` is repeated, the last counts.

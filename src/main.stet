@@ -35,9 +35,10 @@ data RankOptions {
   height: Height?,  // show only the first ranks that fit in N lines
 }
 
+// With `AnyText`, a value such as -５ isn't taken for an option.
 data AdviseOptions {
-  want: Text,  // aim for the lowest result, the highest, or the nearest to NUMBER
-  line: Text?,  // let estimates larger than this stand out, in place of judging the noise
+  want: cli.AnyText,  // aim for the lowest result, the highest, or the nearest to NUMBER
+  line: cli.AnyText?,  // let estimates larger than this stand out, in place of judging the noise
   keep: List<cli.AnyText>,  // hold a setting at a level, as in "Gate | wide"
 }
 
@@ -138,7 +139,7 @@ type Answer =
   | advice(Experiment, Ranking, Advice)
 
 fn advise(study: cli.File, filled: cli.File, options: AdviseOptions) -> Answer {
-  request = Request.parse(options.want, options.line)
+  request = Request.parse(options.want.text(), options.line.map(typed => typed.text()))
   experiment = read_experiment(read_study(study), filled)
   kept = keep.kept_levels(experiment.design.study, options.keep.map(typed => typed.text()))
   ranked = ranking.rank(experiment)

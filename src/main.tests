@@ -788,7 +788,7 @@ test "a missing or malformed --want or --line is refused" with scenarios {
   with_tool(() => {
     missing = run_advise(welds, weld_results, "")
     expect missing.exit_code == 2 and missing.stdout == "" and missing.stderr.contains("--want")
-    for bad in ["''", "best", "LOW", "nan", "1,5", "1e61", "1e-400"] {
+    for bad in ["''", "best", "--line=1", "LOW", "nan", "1,5", "1e61", "1e-400"] {
       expect run_advise(welds, weld_results, "--want {bad}")
         == refused(2, "--want has to be low, high, 0, or a number from 1e-60 to 1e60 in size")
     }
