@@ -78,6 +78,17 @@ expect_refused '$2 == 65536 { again = $0 } 1; END { print again }' 'trial 65536 
 expect_refused '$2 == 50000 { $42 = ($42 == "low" ? "high" : "low") } 1' \
   "S40 isn't at the level that was planned for trial 50000"
 
+# The most trials, with results typed after quoted levels. They're huge and in full width, and one
+# has a slipped decimal point.
+{ study 65536 20 0; echo 'setting Chiller | -5 | 5'; } > study
+expect_exit 0 "$PROGRAM" sheet study
+awk -F, 'NR == 1 { print; next } { print $0 ($2 == 65536 ? "１６．７" : "１．６７") "ｅ５８" }' out > filled
+for command in rank 'advise --want low --line ０．１ｅ５８'; do
+  expect_exit 0 "$PROGRAM" $command study filled
+  [ "$(sed -n 1p out)" = "The mean of the 65536 results is 167022933959960937500$(printf %038d 0)." ]
+  [ "$(sed -n 2p out)" = 'The result of trial 65536 is far from all the others. Check it.' ]
+done
+
 # The greatest height, on a table of two million lines. Each rank takes 1,023 of them, so 977 fit.
 expect_effects_found 2048 2046 2
 mv out whole
