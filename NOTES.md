@@ -1,7 +1,10 @@
 # Notes
 
 ## Open questions
-None.
+- Should a result that's exactly halfway at its 14th digit also go away from zero? Rule 15 starts from
+  the rounded results, so their rounding was left as it was. It's done in floating point, and such a
+  half can go either way: 2.62182643298145 goes down, and 2.92253198144885 goes up. It takes a result
+  with digits past the 14th of the largest.
 
 ## Rules that must always hold
 1. Each setting is high in exactly half of the trials.
