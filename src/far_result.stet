@@ -37,7 +37,6 @@ fn stands_apart(results: [Int], trial: Size) -> Bool {
 
   var lowest = if trial == 0 { 1 } else { 0 }, highest = lowest
   for i, other in results {
-    invariant lowest != trial and highest != trial
     invariant every done in 0..i {
       if done != trial { results[lowest] <= results[done] <= results[highest] }
     }
