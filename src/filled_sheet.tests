@@ -1,12 +1,10 @@
 import random
 import ./reference_filled_sheet
-import ./samples { Piece, as_csv, blank_sheet, study_of }
+import ./samples { Piece, as_csv, filled_rows, random_masks, study_of }
 
 // Returns the design's sheet, with ten times each trial's number as its result.
-fn filled_rows(design: Design, seed: Int = 1) -> List<List<Text>> {
-  var rows = csv.rows(blank_sheet(design, seed), ',')
-  for edit row in rows[1..] { row[row.size - 1] = "{row[1]}0" }
-  rows
+fn numbered_rows(design: Design, seed: Int = 1) -> List<List<Text>> {
+  filled_rows(design, List.filled_by(design.study.trials, trial => "{trial + 1}0"), seed)
 }
 
 fn refusal(study: Study, text: Str) -> Text {
@@ -18,7 +16,7 @@ fn small() -> Design { Design(study_of(8, 3), [1, 2, 7]) }
 
 // Returns the sheet of `small`, sorted so that row n is trial n, and is on line n + 1.
 fn small_rows() -> List<List<Text>> {
-  var rows = filled_rows(small())
+  var rows = numbered_rows(small())
   rows[1..].sort_by(row => row[1][..])
   rows
 }
@@ -26,9 +24,9 @@ fn small_rows() -> List<List<Text>> {
 test "reads back the masks and results, in any order" (seed: Int) {
   var rng = random.new(seed)
   trials = each(2, 4, 32)
-  masks = rng.sample(List.filled_by(trials - 1, i => u16(i + 1)), rng.between(1, trials - 1))
+  masks = random_masks(trials, rng.between(1, trials - 1), edit rng)
   study = study_of(trials, masks.size)
-  experiment = read(study, as_csv(filled_rows(Design(study, masks), seed)))
+  experiment = read(study, as_csv(numbered_rows(Design(study, masks), seed)))
   expect experiment.design.masks == masks
   expect experiment.results == List.filled_by(trials, i => F64(10 * (i + 1)))
 }
@@ -36,7 +34,7 @@ test "reads back the masks and results, in any order" (seed: Int) {
 test "reads back any names and levels" (name: List<Piece>, low: List<Piece>, high: List<Piece>) {
   words = [name, low, high].map(pieces => pieces.map(piece => piece.text).join(""))
   study = Study.parse("trials 4\nsetting {words.join(" | ")}") catch _ { return }
-  expect read(study, as_csv(filled_rows(Design(study, [3])))).design.masks == [3]
+  expect read(study, as_csv(numbered_rows(Design(study, [3])))).design.masks == [3]
 }
 
 test "allows what people do in a spreadsheet" {
@@ -88,7 +86,7 @@ test "refuses a sheet that doesn't match the study" {
   for edit row in rows[1..] { row[2] = "high" }
   expect refusal(small().study, as_csv(rows)) == "the levels of A aren't those of any run sheet"
 
-  crowded = as_csv(filled_rows(Design(study_of(8, 3), [1, 2, 3])))
+  crowded = as_csv(numbered_rows(Design(study_of(8, 3), [1, 2, 3])))
   expect refusal(study_of(8, 3, [(0, 1)]), crowded)
     == `these trials can't tell "C" from "A × B", and the study names both`
 }
@@ -133,7 +131,7 @@ fn saved_sheet(take rows: List<List<Text>>, edit rng: random.Rng) -> Text {
   if rng.chance(0.5) { text } else { text.replace("\r\n", "\n") }
 }
 
-fn random_design(trials: Int, settings: Size, edit rng: random.Rng) -> Design {
+fn design_with_odd_levels(trials: Int, settings: Size, edit rng: random.Rng) -> Design {
   levels: List<(Text, Text)> = [
     ("low", "high"),
     ("1", "10"),
@@ -146,7 +144,7 @@ fn random_design(trials: Int, settings: Size, edit rng: random.Rng) -> Design {
   choices = if settings < 8 or rng.chance(0.3) { levels.size } else { levels.size - 1 }
   var study = study_of(trials, settings)
   for edit setting in study.settings { (setting.low, setting.high) = levels[rng.below(choices)] }
-  Design(study, rng.sample(List.filled_by(trials - 1, i => u16(i + 1)), settings))
+  Design(study, random_masks(trials, settings, edit rng))
 }
 
 // Reads the text in random pieces, and returns the outcome.
@@ -180,8 +178,8 @@ fn with_typos(text: Str, count: Size, edit rng: random.Rng) -> Text {
 test "matches the reference on any sheet, in any pieces" (seed: u32) {
   var rng = random.new(seed)
   trials = each(2, 8, 32)
-  design = random_design(trials, rng.between(1, trials - 1), edit rng)
-  saved = saved_sheet(filled_rows(design, seed), edit rng)
+  design = design_with_odd_levels(trials, rng.between(1, trials - 1), edit rng)
+  saved = saved_sheet(numbered_rows(design, seed), edit rng)
   text = with_typos(saved, each(0, 1, 2), edit rng)
   _ = expect_reference_outcome(design.study, text, edit rng)
 }
@@ -193,8 +191,8 @@ test "refuses a missing, repeated or altered trial, however wide the sheet is" (
   set_time_limit(120s)
   var rng = random.new(seed)
   (trials, settings) = each((32, 12), (128, 64), (128, 65), (256, 130))
-  design = random_design(trials, settings, edit rng)
-  var rows = filled_rows(design, seed)
+  design = design_with_odd_levels(trials, settings, edit rng)
+  var rows = numbered_rows(design, seed)
   (row, other) = (rng.between(1, trials / 2), rng.between(trials / 2 + 1, trials))
   column = 1 + if rng.chance(0.3) { settings } else { rng.between(1, settings) }
   change = each(Change.all)

@@ -1,5 +1,4 @@
 // These tests run the real main on a simulated machine.
-import csv
 import random { Rng }
 import server/scenarios { CommandResult, run_command, write_file }
 import ./reference_advice { expected_advice }
@@ -7,8 +6,8 @@ import ./reference_figure { by_hand }
 import ./reference_page { expected_page }
 import ./reference_report
 import ./samples {
-  all_pairs, as_csv, blank_sheet, experiment_with, has_no_collision, sheet_with, study_of,
-  study_text,
+  all_masks, as_csv, experiment_with, filled_rows, random_design, random_masks, sheet_with,
+  study_of, study_text, trial_of,
 }
 
 const oven: Str = """
@@ -471,14 +470,13 @@ fn with_column_lines(plain: Str, added: [AddedColumn?]) -> Text {
 test "any extra columns add just their own lines to a ranking" (seed: u32) with scenarios {
   var rng = random.new(seed)
   trials = each(2, 4, 8, 32)
-  masks = rng.sample(List.filled_by(trials - 1, i => u16(i + 1)), rng.between(1, 6))
+  masks = random_masks(trials, rng.between(1, 6), edit rng)
   design = Design(study_of(trials, masks.size), masks)
   study = study_text(design.study)
-  var rows = csv.rows(blank_sheet(design, seed), ',')
-  for edit row in rows[1..] { row[row.size - 1] = "{rng.below(20)}" }
+  var rows = filled_rows(design, List.filled_by(trials, _ => "{rng.below(20)}"), seed)
   plain = as_csv(rows)
 
-  order = rows[1..].map(row => (row[1].to_int() else panic("it's a trial's number")) - 1)
+  order = rows[1..].map(trial_of)
   var added: List<AddedColumn?> = rows[0].map(_ => none)
   for _ in 0..rng.between(1, 8) {
     (column, at) = (random_column(trials, edit rng), rng.between(0, added.size))
@@ -870,16 +868,6 @@ test "a --keep that's malformed, unknown or repeated is refused by name" with sc
   })
 }
 
-fn random_design(trials: Int, edit rng: Rng) -> Design {
-  masks = rng.sample(List.filled_by(trials - 1, i => u16(i + 1)), rng.between(1, 7))
-  var pairs = List<(Int, Int)>()
-  for pair in rng.sample(all_pairs(masks.size), rng.below(12)) {
-    if has_no_collision(study_of(trials, masks.size, pairs + [pair]), masks) { pairs.push(pair) }
-  }
-
-  Design(study_of(trials, masks.size, pairs), masks)
-}
-
 test "advise prints what a slow reading of the ranking gives" (seed: u32) with scenarios {
   var rng = random.new(seed)
   trials = each(4, 8, 32)
@@ -1055,14 +1043,11 @@ test "at every --height, rank prints a slow cut of the whole ranking" (seed: u32
   trials = each(2, 4, 8, 16)
   design = random_design(trials, edit rng)
   results = List.filled_by(trials, _ => "{rng.between(-3, 3)}e{rng.between(-4, 4)}")
-  var rows = csv.rows(sheet_with(design, results), ',')
+  var rows = filled_rows(design, results)
   for _ in 0..rng.below(5) {
     column = random_column(trials, edit rng)
     rows[0].push(column.typed_heading)
-    for edit row in rows[1..] {
-      trial = row[1].to_int() else panic("it's a trial's number")
-      row.push(spellings[column.values[trial - 1]][0])
-    }
+    for edit row in rows[1..] { row.push(spellings[column.values[trial_of(row)]][0]) }
   }
 
   with_tool(() => {
@@ -1178,7 +1163,7 @@ test "every shown number is right to its last digit" (seed: u32) with scenarios 
     base + rng.between(-spread, spread) + spread * (trial % 2 * 5 - trial / 2 % 2 * 3)
   })
 
-  design = Design(study_of(trials, trials - 1), List.filled_by(trials - 1, i => u16(i + 1)))
+  design = Design(study_of(trials, trials - 1), all_masks(trials))
   (study, filled) =
     (study_text(design.study), sheet_with(design, numbers.map(number => "{number}e{exponent}")))
 

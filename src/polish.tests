@@ -1,7 +1,9 @@
 import random
 import ./draws { Draws }
 import ./reference_polish { reference_polish }
-import ./samples { all_pairs, has_no_collision, random_study, study_of }
+import ./samples {
+  all_pairs, has_no_collision, random_masks, random_study, random_study_for, study_of,
+}
 import ./search { Searcher }
 import ./study { Study }
 
@@ -31,15 +33,8 @@ test "with no work, it only counts" {
 
 test "ends with no collision, no more confusion, and no move that would help" (seed: u32) {
   var rng = random.new(seed), work = Int.max_value()
-  masks = rng.sample(List.filled_by(15, i => u16(i + 1)), rng.between(1, 9))
-  var suspected = List<(Int, Int)>()
-  for pair in rng.sample(all_pairs(masks.size), rng.below(8)) {
-    if has_no_collision(study_of(16, masks.size, suspected + [pair]), masks) {
-      suspected.push(pair)
-    }
-  }
-
-  study = study_of(16, masks.size, suspected)
+  masks = random_masks(16, rng.between(1, 9), edit rng)
+  study = random_study_for(16, masks, rng.below(8), edit rng)
   polished = polish(Problem(study), masks, edit work)
   expect has_no_collision(study, polished.masks)
   expect polished.confusion == plain_confusion(study, polished.masks)

@@ -5,7 +5,7 @@ import ./filled_sheet { Experiment, Measurement }
 import ./planner
 import ./reference_figure { by_hand }
 import ./reference_report
-import ./samples { all_pairs, blank_sheet, study_of }
+import ./samples { all_pairs, blank_sheet, random_masks, study_of, trial_of }
 import ./walsh
 
 fn ranking_report(design: Design, ranking: Ranking, extra_columns: [ExtraColumn] = []) -> Text {
@@ -18,7 +18,7 @@ fn ranking_report(design: Design, ranking: Ranking, extra_columns: [ExtraColumn]
 fn columns_by_name(design: Design) -> Map<Text, List<Bool>> {
   var rows = csv.rows(blank_sheet(design, 1), ',')
   heading = rows.remove(0)
-  rows.sort_by(row => row[1].to_int() else panic("it's a trial's number"))
+  rows.sort_by(trial_of)
   var columns = Map<Text, List<Bool>>()
   for a in 2..heading.size - 1 {
     columns[heading[a]] = rows.map(row => row[a] == "high")
@@ -76,7 +76,7 @@ test "the largest and smallest results can be printed" {
 test "both reports match the reference's tables" (seed: u32) {
   var rng = random.new(seed)
   trials = each(2, 4, 16, 64, 512)
-  masks = rng.sample(List.filled_by(trials - 1, i => u16(i + 1)), rng.between(1, 12))
+  masks = random_masks(trials, rng.between(1, 12), edit rng)
   var study = study_of(trials, masks.size, rng.sample(all_pairs(masks.size), rng.below(3)))
   for edit setting in study.settings { setting.name.add("温度".repeat(rng.below(8))) }
   design = Design(study, masks) catch _ { return }

@@ -1,4 +1,5 @@
-// Studies for the tests of several modules, and a slow and obvious check of an assignment.
+// Studies, masks and sheets for the tests of several modules, and a slow and obvious check of an
+// assignment.
 import csv
 import random { Rng }
 import ./design { Design }
@@ -35,6 +36,29 @@ pub fn all_pairs(settings: Size) -> List<(Int, Int)> {
 
 pub fn separate_pairs(count: Size) -> List<(Int, Int)> {
   List.filled_by(count, i => (2 * i, 2 * i + 1))
+}
+
+pub fn all_masks(trials: TrialCount) -> List<Mask> { List.filled_by(trials - 1, i => u16(i + 1)) }
+
+// Draws `count` different masks, or all of them if there are fewer.
+pub fn random_masks(trials: TrialCount, count: Size, edit rng: Rng) -> List<Mask> {
+  rng.sample(all_masks(trials), count)
+}
+
+// Draws `tries` pairs, and suspects each one that these masks can still keep apart.
+pub fn random_study_for(trials: TrialCount, masks: [Mask], tries: Size, edit rng: Rng) -> Study {
+  var pairs = List<(Int, Int)>()
+  for pair in rng.sample(all_pairs(masks.size), tries) {
+    if has_no_collision(study_of(trials, masks.size, pairs + [pair]), masks) { pairs.push(pair) }
+  }
+
+  study_of(trials, masks.size, pairs)
+}
+
+// It has up to seven settings, and usually some suspected pairs.
+pub fn random_design(trials: TrialCount, edit rng: Rng) -> Design {
+  masks = random_masks(trials, rng.between(1, 7), edit rng)
+  Design(random_study_for(trials, masks, rng.below(12), edit rng), masks)
 }
 
 // Returns a study that's often tight enough to need backtracking. Some have settings with the same
@@ -104,12 +128,16 @@ pub fn study_text(study: Study) -> Text {
     + study.pairs.map(pair => "pair {name_of(pair.first)} * {name_of(pair.second)}\n").join("")
 }
 
-// The results are in the order of the trials' numbers.
-pub fn sheet_with(design: Design, results: [Text]) -> Text {
-  var rows = csv.rows(blank_sheet(design, 1), ',')
-  for edit row in rows[1..] {
-    row[row.size - 1] = results[(row[1].to_int() else panic("it's a trial's number")) - 1]
-  }
-
-  as_csv(rows)
+// Returns the trial of a row of a printed sheet, counting from 0.
+pub fn trial_of(row: List<Text>) -> Int {
+  (row[1].to_int() else panic("it's a trial's number")) - 1
 }
+
+// Returns the design's sheet, filled in. The results are in the order of the trials' numbers.
+pub fn filled_rows(design: Design, results: [Text], seed: Int = 1) -> List<List<Text>> {
+  var rows = csv.rows(blank_sheet(design, seed), ',')
+  for edit row in rows[1..] { row[row.size - 1] = results[trial_of(row)] }
+  rows
+}
+
+pub fn sheet_with(design: Design, results: [Text]) -> Text { as_csv(filled_rows(design, results)) }

@@ -1,7 +1,7 @@
 import random
 import ./proved_search { find_assignment }
 import ./reference_search { reference_search }
-import ./samples { all_pairs, has_no_collision, random_study, study_of }
+import ./samples { all_pairs, has_no_collision, random_masks, random_study, study_of }
 
 // Tries every mask for every setting in order, with no shortcuts but one: any two different masks
 // can be relabeled as 1 and 2.
@@ -157,7 +157,7 @@ test "agrees with the proved search on any twelve settings" (seed: u32) {
 // Chooses the masks first, and then suspects as many pairs as they keep apart, kind by kind.
 fn study_with_an_assignment(trials: TrialCount, edit rng: random.Rng) -> Study {
   count = rng.between(1, min(trials - 1, 40))
-  masks = rng.sample(List.filled_by(trials - 1, i => u16(i + 1)), count)
+  masks = random_masks(trials, count, edit rng)
   kind_count = rng.between(1, 2 * count)
   kinds = List.filled_by(count, _ => rng.below(kind_count))
   var links = all_pairs(count)

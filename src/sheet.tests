@@ -1,6 +1,6 @@
 import ./filled_sheet
 import ./reference_sheet
-import ./samples { Piece, blank_sheet, study_of }
+import ./samples { Piece, blank_sheet, random_masks, study_of }
 import ./study { Study }
 
 fn twelve() -> Design {
@@ -31,7 +31,7 @@ test "every printed level is the planned one, with quotes and without" {
   level = each("x", "a level that is rather long ", "a, ")
   var study = study_of(trials, count), rng = random.new(1)
   for i, edit setting in study.settings { (setting.low, setting.high) = ("{level}{i}", "y{i}") }
-  masks = rng.sample(List.filled_by(trials - 1, i => u16(i + 1)), count)
+  masks = random_masks(trials, count, edit rng)
   text = blank_sheet(Design(study, masks), 1)
   expect text.has('"') == level.has(',')
 
@@ -125,7 +125,7 @@ test "matches the reference, whatever the levels are" (words: List<List<Piece>>,
   }
 
   study = Study.parse(text)
-  design = Design(study, rng.sample(List.filled_by(63, i => u16(i + 1)), study.settings.size))
+  design = Design(study, random_masks(64, study.settings.size, edit rng))
   expect blank_sheet(design, seed) == reference_sheet.blank_sheet(design, seed)
 }
 
