@@ -236,14 +236,15 @@ test "a large sheet with a missing, repeated or altered trial is refused" with s
 const three_settings: Str = "trials 8\nsetting Heat\nsetting Time\nsetting Rack\n"
 const four_settings: Text = "{three_settings}setting Gate\n"
 
-fn run_rank(study: Str, sheet_text: [u8], options: Str = "") -> CommandResult {
+// Runs `rank` or `advise` on these two files.
+fn run_on(command: Str, study: Str, sheet_text: [u8], options: Str = "") -> CommandResult {
   write_file("study", study)
   write_file("sheet", sheet_text)
-  run_command("rank study sheet {options}")
+  run_command("{command} study sheet {options}")
 }
 
 // A whole ranking or advice, given all that comes before its footnotes.
-fn ranked_as(top: Str) -> CommandResult {
+fn reported_as(top: Str) -> CommandResult {
   stdout = """
     {top}
 
@@ -305,15 +306,15 @@ test "an extra column of days is named, and listed under a mask that it follows"
     8,6,low,high,low,high,7.9,Tuesday
     """
   with_tool(() => {
-    expect run_rank(four_settings, two_days) == ranked_as(two_days_ranking)
-    expect run_rank(four_settings, other_order)
-      == ranked_as(without_line(two_days_ranking, `or column "Day"`))
+    expect run_on("rank", four_settings, two_days) == reported_as(two_days_ranking)
+    expect run_on("rank", four_settings, other_order)
+      == reported_as(without_line(two_days_ranking, `or column "Day"`))
   })
 }
 
 test "an extra column doesn't hide an altered trial" with scenarios {
   with_tool(() => {
-    expect run_rank(four_settings, two_days.replace("4,2,low", "4,2,high"))
+    expect run_on("rank", four_settings, two_days.replace("4,2,low", "4,2,high"))
       == refused(2, "sheet: line 5: Heat isn't at the level that was planned for trial 2")
   })
 }
@@ -347,9 +348,9 @@ test "a dropped setting is named as an extra column, even with a blank cell" wit
        7     -0.05                    110   Time × Rack
     """
   with_tool(() => {
-    expect run_rank(three_settings, gate_results.replace("high,12.4", ",12.4"))
-      == ranked_as(without_line(expected, `or column "Gate"`))
-    expect run_rank(three_settings, gate_results) == ranked_as(expected)
+    expect run_on("rank", three_settings, gate_results.replace("high,12.4", ",12.4"))
+      == reported_as(without_line(expected, `or column "Gate"`))
+    expect run_on("rank", three_settings, gate_results) == reported_as(expected)
   })
 }
 
@@ -387,7 +388,7 @@ test "extra columns come in order, by a tidy heading or else by position" with s
                                               or Time × Rack
     """
   with_tool(() => {
-    expect run_rank("{four_settings}pair Heat * Time\n", filled) == ranked_as(expected)
+    expect run_on("rank", "{four_settings}pair Heat * Time\n", filled) == reported_as(expected)
   })
 }
 
@@ -489,8 +490,8 @@ test "any extra columns add just their own lines to a ranking" (seed: u32) with 
   }
 
   with_tool(() => {
-    stdout = with_column_lines(run_rank(study, plain).stdout, added)
-    expect run_rank(study, as_csv(rows)) == CommandResult { stdout }
+    stdout = with_column_lines(run_on("rank", study, plain).stdout, added)
+    expect run_on("rank", study, as_csv(rows)) == CommandResult { stdout }
   })
 }
 
@@ -513,7 +514,9 @@ test "a tiny estimate or mean is shown as zero, with no sign" with scenarios {
        2     +1.00  ################  10    Time
        3      0.00                    11    Heat × Time
     """
-  with_tool(() => { expect run_rank(two_settings, filled) == ranked_as(expected) })
+  with_tool(() => {
+    expect run_on("rank", two_settings, filled) == reported_as(expected)
+  })
 }
 
 test "a result of 1e-400 is refused as too small" with scenarios {
@@ -526,22 +529,16 @@ test "a result of 1e-400 is refused as too small" with scenarios {
 
     """
   with_tool(() => {
-    expect run_rank(two_settings, filled)
+    expect run_on("rank", two_settings, filled)
       == refused(2, "sheet: line 4: the result is too large or too small")
   })
 }
 
 test "a row with only a note is refused" with scenarios {
   with_tool(() => {
-    expect run_rank(four_settings, "{two_days},,,,,,,Checked by Sato\n")
+    expect run_on("rank", four_settings, "{two_days},,,,,,,Checked by Sato\n")
       == refused(2, `sheet: line 10: the trial has to be from 1 to 8, and not ""`)
   })
-}
-
-fn run_advise(study: Str, sheet_text: [u8], options: Str) -> CommandResult {
-  write_file("study", study)
-  write_file("sheet", sheet_text)
-  run_command("advise study sheet {options}")
 }
 
 const lids: Str = embed "../examples/lids.txt"
@@ -578,7 +575,7 @@ test "advise shows what stands out, and the best levels" with scenarios {
     The predicted result is 0.802. Run these levels to confirm it.
     """
   with_tool(() => {
-    expect run_advise(lids, lids_results, "--want low") == ranked_as(expected)
+    expect run_on("advise", lids, lids_results, "--want low") == reported_as(expected)
   })
 }
 
@@ -639,7 +636,7 @@ const weld_advice: Str = """
 
 test "a suspected pair can outweigh a setting, and another pair isn't used" with scenarios {
   with_tool(() => {
-    expect run_advise(welds, weld_results, "--want high") == ranked_as(weld_advice)
+    expect run_on("advise", welds, weld_results, "--want high") == reported_as(weld_advice)
   })
 }
 
@@ -651,9 +648,18 @@ test "naming a pair puts its estimate to use, with the same sheet" with scenario
     .replace("bare or zinc", "bare")
     .replace("571.5", "586.8")
   with_tool(() => {
-    expect run_advise("{welds}\npair Tip * Coating", weld_results, "--want high")
-      == ranked_as(expected)
+    expect run_on("advise", "{welds}\npair Tip * Coating", weld_results, "--want high")
+      == reported_as(expected)
   })
+}
+
+// Types a result at the end of each row. They're in the order of the runs, with spaces between
+// them.
+fn with_results(blank: Str, results: Str) -> Text {
+  lines = blank.lines()
+  var text = "{lines[0]}\n"
+  for i, result in results.words().list() { text.add("{lines[i + 1]}{result}\n") }
+  text
 }
 
 const cuts: Str = """
@@ -664,25 +670,20 @@ const cuts: Str = """
   pair Feed * Blade
   """
 
-// The results are in the order of the runs, with spaces between them.
-fn cut_results(results: Str) -> Text {
-  runs = """
-    1,1,fast,new,high
-    2,2,slow,new,high
-    3,6,slow,new,low
-    4,8,slow,old,low
-    5,7,fast,old,low
-    6,4,slow,old,high
-    7,5,fast,new,low
-    8,3,fast,old,high
-    """
-  var text = "run,trial,Feed,Blade,Clamp,result\n"
-  for i, result in results.words().list() { text.add("{runs.lines()[i]},{result}\n") }
-  text
-}
+const cuts_sheet: Str = """
+  run,trial,Feed,Blade,Clamp,result
+  1,1,fast,new,high,
+  2,2,slow,new,high,
+  3,6,slow,new,low,
+  4,8,slow,old,low,
+  5,7,fast,old,low,
+  6,4,slow,old,high,
+  7,5,fast,new,low,
+  8,3,fast,old,high,
+  """
 
 test "advise comes nearest to a number, and a tie goes to the first low level" with scenarios {
-  filled = cut_results("11.4 11.0 9.6 9.2 9.6 10.6 10.0 11.0")
+  filled = with_results(cuts_sheet, "11.4 11.0 9.6 9.2 9.6 10.6 10.0 11.0")
   expected = """
     The mean of the 8 results is 10.30.
     Estimates larger than 0 stand out: 3 of 7.
@@ -700,12 +701,12 @@ test "advise comes nearest to a number, and a tie goes to the first low level" w
     The predicted result is 11.00. Run these levels to confirm it.
     """
   with_tool(() => {
-    expect run_advise(cuts, filled, "--want 11.1 --line 0") == ranked_as(expected)
+    expect run_on("advise", cuts, filled, "--want 11.1 --line 0") == reported_as(expected)
 
     // 11.2 is just halfway to the next prediction.
-    expect run_advise(cuts, filled, "--want 11.2 --line 0") == ranked_as(expected)
-    expect run_advise(cuts, filled, "--want 11.20000000000000000001 --line 0")
-      == ranked_as(expected.replace("slow", "fast").replace("11.00", "11.40"))
+    expect run_on("advise", cuts, filled, "--want 11.2 --line 0") == reported_as(expected)
+    expect run_on("advise", cuts, filled, "--want 11.20000000000000000001 --line 0")
+      == reported_as(expected.replace("slow", "fast").replace("11.00", "11.40"))
   })
 }
 
@@ -732,16 +733,16 @@ test "with under 8 trials a line is needed, and an estimate on it isn't shown" w
     The predicted result is 1.50. Run these levels to confirm it.
     """
   with_tool(() => {
-    expect run_advise(study, filled, "--want low --line 0.3") == ranked_as(expected)
-    expect run_advise(study, filled, "--want -5 --line ' +30E-2 '")
-      == ranked_as(expected.replace("0.3", "+30E-2"))
-    expect run_advise(study, filled, "--want low")
+    expect run_on("advise", study, filled, "--want low --line 0.3") == reported_as(expected)
+    expect run_on("advise", study, filled, "--want -5 --line ' +30E-2 '")
+      == reported_as(expected.replace("0.3", "+30E-2"))
+    expect run_on("advise", study, filled, "--want low")
       == refused(2, "the noise can't be judged, as there are fewer than 8 trials. Give --line")
   })
 }
 
 test "if nothing stands out, there's no table, and any levels will do" with scenarios {
-  filled = cut_results("10.2 9.9 10.3 10.0 10.1 10.6 9.7 10.4")
+  filled = with_results(cuts_sheet, "10.2 9.9 10.3 10.0 10.1 10.6 9.7 10.4")
   expected = """
     The mean of the 8 results is 10.150.
     Estimates larger than 0.700 stand out: 0 of 7.
@@ -754,13 +755,13 @@ test "if nothing stands out, there's no table, and any levels will do" with scen
     The predicted result is 10.150. Run these levels to confirm it.
     """
   with_tool(() => {
-    expect run_advise(cuts, filled, "--want low") == ranked_as(expected)
+    expect run_on("advise", cuts, filled, "--want low") == reported_as(expected)
   })
 }
 
 test "a worked-out line of 0 is refused" with scenarios {
   with_tool(() => {
-    expect run_advise(cuts, cut_results("1 1 0 0 0 0 0 0"), "--want low")
+    expect run_on("advise", cuts, with_results(cuts_sheet, "1 1 0 0 0 0 0 0"), "--want low")
       == refused(2, "the noise can't be judged, as too many estimates are 0. Give --line")
   })
 }
@@ -775,7 +776,7 @@ test "25 settings to choose are refused" with scenarios {
   ]
   filled = sheet_with(design, results.map(result => "{result}"))
   with_tool(() => {
-    expect run_advise(study_text(design.study), filled, "--want high --line 0") == refused(
+    expect run_on("advise", study_text(design.study), filled, "--want high --line 0") == refused(
       2,
       "there are 25 settings to choose, and the most is 24. Raise --line, or keep some with --keep",
     )
@@ -784,15 +785,15 @@ test "25 settings to choose are refused" with scenarios {
 
 test "a missing or malformed --want or --line is refused" with scenarios {
   with_tool(() => {
-    missing = run_advise(welds, weld_results, "")
+    missing = run_on("advise", welds, weld_results, "")
     expect missing.exit_code == 2 and missing.stdout == "" and missing.stderr.contains("--want")
     for bad in ["''", "best", "--line=1", "LOW", "nan", "1,5", "1e61", "1e-400"] {
-      expect run_advise(welds, weld_results, "--want {bad}")
+      expect run_on("advise", welds, weld_results, "--want {bad}")
         == refused(2, "--want has to be low, high, 0, or a number from 1e-60 to 1e60 in size")
     }
 
     for bad in ["''", "low", "-0.1", "inf", "1e61", "1e-400"] {
-      expect run_advise(welds, weld_results, "--want low --line {bad}")
+      expect run_on("advise", welds, weld_results, "--want low --line {bad}")
         == refused(2, "--line has to be 0, or a number from 1e-60 to 1e60")
     }
   })
@@ -805,9 +806,9 @@ test "advise refuses the files that rank does, in the same words" with scenarios
     ("{welds}", weld_results.replace("2,4,weak", "2,4,strong")),
   )
   with_tool(() => {
-    expected = run_rank(study, filled)
+    expected = run_on("rank", study, filled)
     expect expected.exit_code == 2
-    expect run_advise(study, filled, "--want low") == expected
+    expect run_on("advise", study, filled, "--want low") == expected
   })
 }
 
@@ -837,8 +838,12 @@ test "a kept setting stays at its level, and the others are chosen to suit it" w
     The predicted result is 515.5. Run these levels to confirm it.
     """
   with_tool(() => {
-    expect run_advise(welds, weld_results, "--want high --keep 'current | WEAK' --keep 'Tip|domed'")
-      == ranked_as(expected)
+    expect run_on(
+      "advise",
+      welds,
+      weld_results,
+      "--want high --keep 'current | WEAK' --keep 'Tip|domed'",
+    ) == reported_as(expected)
   })
 }
 
@@ -846,7 +851,7 @@ test "a --keep can be typed just as the study was" with scenarios {
   study = welds.replace("Tip | flat", "-電極\u{3000}形｜É＊2")
   filled = weld_results.replace("Tip", "-電極 形").replace("flat", "É*2")
   with_tool(() => {
-    advised = run_advise(study, filled, "--want high --keep '-電極\u{3000}形｜é＊2\u{3000}'")
+    advised = run_on("advise", study, filled, "--want high --keep '-電極\u{3000}形｜é＊2\u{3000}'")
     expect advised.stdout.lines().has("  -電極 形: É*2 (kept)")
   })
 }
@@ -863,7 +868,7 @@ test "a --keep that's malformed, unknown or repeated is refused by name" with sc
     ("'Tip | flat' --keep 'Tip | flat'", `"Tip" is kept twice`),
   )
   with_tool(() => {
-    expect run_advise(welds, weld_results, "--want low --keep {keeps}")
+    expect run_on("advise", welds, weld_results, "--want low --keep {keeps}")
       == refused(2, "--keep: {message}")
   })
 }
@@ -894,9 +899,16 @@ test "advise prints what a slow reading of the ranking gives" (seed: u32) with s
   }
 
   with_tool(() => {
-    advised = run_advise(study, filled, options)
+    advised = run_on("advise", study, filled, options)
     why = if trials < 8 { "there are fewer than 8 trials" } else { "too many estimates are 0" }
-    match expected_advice(design, results, run_rank(study, filled).stdout, target, line, kept) {
+    match expected_advice(
+      design,
+      results,
+      run_on("rank", study, filled).stdout,
+      target,
+      line,
+      kept,
+    ) {
       some(stdout) => expect advised == CommandResult { stdout }
       none => expect advised == refused(2, "the noise can't be judged, as {why}. Give --line")
     }
@@ -918,20 +930,20 @@ test "--height cuts the table off, and says which ranks are left out" with scena
     Ranks 5 to 31 are left out. The next estimate is +0.037.
     """
   with_tool(() => {
-    expect run_rank(lids, lids_results, "--height 7") == ranked_as(expected)
+    expect run_on("rank", lids, lids_results, "--height 7") == reported_as(expected)
   })
 }
 
 // The ranking of `two_days`, with this many lines below its heading, and then `last_line`.
 fn two_days_cut(lines: Size, last_line: Str) -> CommandResult {
-  ranked_as("{two_days_ranking.lines()[..4 + lines].join("\n")}\n{last_line}")
+  reported_as("{two_days_ranking.lines()[..4 + lines].join("\n")}\n{last_line}")
 }
 
 test "--height counts an extra column's line in the table, but not above it" with scenarios {
   with_tool(() => {
-    expect run_rank(four_settings, two_days, "--height 1")
+    expect run_on("rank", four_settings, two_days, "--height 1")
       == two_days_cut(1, "Ranks 2 to 7 are left out. The next estimate is +0.60.")
-    expect run_rank(four_settings, two_days, "--height 9")
+    expect run_on("rank", four_settings, two_days, "--height 9")
       == two_days_cut(9, "Rank 7 is left out. The next estimate is -0.05.")
   })
 }
@@ -939,7 +951,7 @@ test "--height counts an extra column's line in the table, but not above it" wit
 test "--height never shows an estimate with only part of its list" with scenarios {
   with_tool(() => {
     // Seven lines would lose one of rank 6's pairs, and eight would lose its column.
-    expect run_rank(four_settings, two_days, "--height {each(6, 7, 8)}")
+    expect run_on("rank", four_settings, two_days, "--height {each(6, 7, 8)}")
       == two_days_cut(6, "Ranks 6 to 7 are left out. The next estimate is -0.05.")
   })
 }
@@ -947,7 +959,8 @@ test "--height never shows an estimate with only part of its list" with scenario
 test "a table that fits its --height is unchanged" with scenarios {
   with_tool(() => {
     for height in ["11", "12", "1000000", "+011", "1 --height 11"] {
-      expect run_rank(four_settings, two_days, "--height {height}") == ranked_as(two_days_ranking)
+      expect run_on("rank", four_settings, two_days, "--height {height}")
+        == reported_as(two_days_ranking)
     }
   })
 }
@@ -967,8 +980,8 @@ test "--height counts the line of a mask with no setting or pair" with scenarios
     Rank 7 is left out. The next estimate is -0.05.
     """
   with_tool(() => {
-    expect run_rank(three_settings, gate_results.replace("high,12.4", ",12.4"), "--height 6")
-      == ranked_as(expected)
+    expect run_on("rank", three_settings, gate_results.replace("high,12.4", ",12.4"), "--height 6")
+      == reported_as(expected)
   })
 }
 
@@ -989,7 +1002,7 @@ test "a next estimate of zero has no sign" with scenarios {
     Ranks 2 to 3 are left out. The next estimate is 0.00.
     """
   with_tool(() => {
-    expect run_rank(two_settings, filled, "--height 1") == ranked_as(expected)
+    expect run_on("rank", two_settings, filled, "--height 1") == reported_as(expected)
   })
 }
 
@@ -1003,14 +1016,14 @@ test "if rank 1 doesn't fit, the table is just its heading" with scenarios {
     Rank 1 is left out. The next estimate is +2.00.
     """
   with_tool(() => {
-    expect run_rank("trials 2\nsetting Heat\n", filled, "--height 1") == ranked_as(expected)
+    expect run_on("rank", "trials 2\nsetting Heat\n", filled, "--height 1") == reported_as(expected)
   })
 }
 
 test "a --height that isn't a whole number from 1 to 1,000,000 is refused" with scenarios {
   with_tool(() => {
     for bad in ["0", "-1", "1000001"] {
-      expect run_rank(four_settings, two_days, "--height {bad}")
+      expect run_on("rank", four_settings, two_days, "--height {bad}")
         == refused(2, "--height: it has to be from 1 to 1000000 (see --help)")
     }
 
@@ -1023,7 +1036,7 @@ test "a --height that isn't a whole number from 1 to 1,000,000 is refused" with 
 
 test "--height doesn't hide an altered trial" with scenarios {
   with_tool(() => {
-    expect run_rank(four_settings, two_days.replace("4,2,low", "4,2,high"), "--height 1")
+    expect run_on("rank", four_settings, two_days.replace("4,2,low", "4,2,high"), "--height 1")
       == refused(2, "sheet: line 5: Heat isn't at the level that was planned for trial 2")
   })
 }
@@ -1051,7 +1064,7 @@ test "at every --height, rank prints a slow cut of the whole ranking" (seed: u32
   }
 
   with_tool(() => {
-    whole = run_rank(study_text(design.study), as_csv(rows)).stdout
+    whole = run_on("rank", study_text(design.study), as_csv(rows)).stdout
     for height in 1..=whole.lines().size {
       expect run_command("rank study sheet --height {height}")
         == CommandResult { stdout: expected_page(whole, height) }
@@ -1067,22 +1080,17 @@ const bakes: Str = """
   pair Heat * Time
   """
 
-// The results are in the order of the runs, with spaces between them.
-fn bake_results(results: Str) -> Text {
-  runs = """
-    1,7,200 °C,short,low
-    2,1,200 °C,long,high
-    3,4,180 °C,short,high
-    4,8,180 °C,short,low
-    5,3,200 °C,short,high
-    6,2,180 °C,long,high
-    7,5,200 °C,long,low
-    8,6,180 °C,long,low
-    """
-  var text = "run,trial,Heat,Time,Rack,result\n"
-  for i, result in results.words().list() { text.add("{runs.lines()[i]},{result}\n") }
-  text
-}
+const bakes_sheet: Str = """
+  run,trial,Heat,Time,Rack,result
+  1,7,200 °C,short,low,
+  2,1,200 °C,long,high,
+  3,4,180 °C,short,high,
+  4,8,180 °C,short,low,
+  5,3,200 °C,short,high,
+  6,2,180 °C,long,high,
+  7,5,200 °C,long,low,
+  8,6,180 °C,long,low,
+  """
 
 test "when every estimate is 0, the mean and the prediction are shown in full" with scenarios {
   expected = """
@@ -1097,8 +1105,12 @@ test "when every estimate is 0, the mean and the prediction are shown in full" w
     The predicted result is 100.25. Run these levels to confirm it.
     """
   with_tool(() => {
-    expect run_advise(bakes, bake_results("100.25 ".repeat(8)), "--want low --line 0.1")
-      == ranked_as(expected)
+    expect run_on(
+      "advise",
+      bakes,
+      with_results(bakes_sheet, "100.25 ".repeat(8)),
+      "--want low --line 0.1",
+    ) == reported_as(expected)
   })
 }
 
@@ -1114,7 +1126,7 @@ test "huge estimates are right to their last digit" with scenarios {
     Ranks 3 to 31 are left out. The next estimate is -190625000000000000.
     """
   with_tool(() => {
-    expect run_rank(lids, huge, "--height 2") == ranked_as(expected)
+    expect run_on("rank", lids, huge, "--height 2") == reported_as(expected)
   })
 }
 
@@ -1135,9 +1147,10 @@ test "a half goes away from zero" with scenarios {
        7    +0.125  #######           111   (noise, or three or more settings)
     """
   with_tool(() => {
-    expect run_rank(bakes, bake_results(halfway_results)) == ranked_as(expected)
-    expect run_rank(bakes, bake_results(halfway_results.replace("2.", "-2.")))
-      == ranked_as(expected.replace("2.238", "-2.238").replace("+", "-"))
+    expect run_on("rank", bakes, with_results(bakes_sheet, halfway_results))
+      == reported_as(expected)
+    expect run_on("rank", bakes, with_results(bakes_sheet, halfway_results.replace("2.", "-2.")))
+      == reported_as(expected.replace("2.238", "-2.238").replace("+", "-"))
   })
 }
 
@@ -1177,7 +1190,7 @@ test "every shown number is right to its last digit" (seed: u32) with scenarios 
   highest = numbers.sum() + sizes.filter(size => 4 * size > four_lines).sum()
 
   with_tool(() => {
-    ranked = run_rank(study, filled).stdout
+    ranked = run_on("rank", study, filled).stdout
     mean = word_after(ranked, "results is")
     places = decimals_in(mean)
     expect mean == by_hand(numbers.sum(), trials, exponent, places)
@@ -1187,11 +1200,11 @@ test "every shown number is right to its last digit" (seed: u32) with scenarios 
       expect word_after(ranked, "\n{"{i + 1}".pad_start(4)} ") == change
     }
 
-    cut = run_rank(study, filled, "--height {trials / 2}").stdout
+    cut = run_on("rank", study, filled, "--height {trials / 2}").stdout
     expect word_after(cut, "The next estimate is") == changes[1]
 
     advised =
-      run_advise(study, filled, "--want high{if four_lines == 0 { " --line 0" } else { "" }}")
+      run_on("advise", study, filled, "--want high{if four_lines == 0 { " --line 0" } else { "" }}")
     expect word_after(advised.stdout, "results is") == mean
     expect word_after(advised.stdout, "predicted result is")
       == by_hand(highest, trials, exponent, places)
@@ -1211,9 +1224,9 @@ test "a result that never changes is shown exactly, with no needless decimals" (
   // A shorter one is padded to three digits.
   shown = by_hand(number, 1, exponent, max(0, max(3 - digits, 0) - exponent))
   with_tool(() => {
-    filled = bake_results("{number}e{exponent} ".repeat(8))
-    expect word_after(run_rank(bakes, filled).stdout, "results is") == shown
-    advised = run_advise(bakes, filled, "--want low --line 0").stdout
+    filled = with_results(bakes_sheet, "{number}e{exponent} ".repeat(8))
+    expect word_after(run_on("rank", bakes, filled).stdout, "results is") == shown
+    advised = run_on("advise", bakes, filled, "--want low --line 0").stdout
     expect word_after(advised, "predicted result is") == shown
   })
 }
@@ -1241,8 +1254,8 @@ test "advise points out a slipped decimal point, and still uses the result" with
     The predicted result is 1.66. Run these levels to confirm it.
     """
   with_tool(() => {
-    expect run_advise(lids, lids_results.replace("1.67", "16.7"), "--want low")
-      == ranked_as(expected)
+    expect run_on("advise", lids, lids_results.replace("1.67", "16.7"), "--want low")
+      == reported_as(expected)
   })
 }
 
@@ -1251,7 +1264,7 @@ test "a smaller slip, or two slips, aren't pointed out" with scenarios {
     lids_results.replace("1.67", "0.167"),
     lids_results.replace("1.67", "16.7").replace("1.31", "13.1"),
   )
-  with_tool(() => { expect run_rank(lids, slipped).stdout.lines()[1] == "" })
+  with_tool(() => { expect run_on("rank", lids, slipped).stdout.lines()[1] == "" })
 }
 
 const bake_days: Str = """
@@ -1280,7 +1293,8 @@ test "a far result comes before the extra columns, and takes none of the --heigh
     Ranks 3 to 7 are left out. The next estimate is -11.2.
     """
   with_tool(() => {
-    expect run_rank(bakes, bake_days.replace("48.7", "4.87"), "--height 3") == ranked_as(expected)
+    expect run_on("rank", bakes, bake_days.replace("48.7", "4.87"), "--height 3")
+      == reported_as(expected)
   })
 }
 
@@ -1308,11 +1322,11 @@ test "a result is pointed out just if it's far, and no other line changes" (seed
       filled = sheet_with(design, numbers.map(number => "{number}e{exponent}"))
       ranked = ranking.rank(filled_sheet.read(design.study, filled))
       whole = reference_report.ranking_report(design, numbers, ranked, [])
-      expect run_rank(study, filled) == CommandResult { stdout: whole }
+      expect run_on("rank", study, filled) == CommandResult { stdout: whole }
       if exponent != 0 { continue }
 
       (results, kept) = (numbers.map(number => F64(number)), design.masks.map<Bool?>(_ => none))
-      expect run_advise(study, filled, "--want high --line 1").stdout
+      expect run_on("advise", study, filled, "--want high --line 1").stdout
         == expected_advice(design, results, whole, 1e6, 1.0, kept)
     }
   })
@@ -1320,7 +1334,7 @@ test "a result is pointed out just if it's far, and no other line changes" (seed
 
 test "a second column headed Run is refused" with scenarios {
   with_tool(() => {
-    expect run_rank(bakes, bake_days.replace("Day", "Run"))
+    expect run_on("rank", bakes, bake_days.replace("Day", "Run"))
       == refused(2, `sheet: more than one column is named "run"`)
   })
 }
@@ -1339,17 +1353,17 @@ test "a row with a negative level ends in a bare comma, where a result can be ty
   with_tool(() => {
     write_file("study", study)
     expect run_command("sheet study --seed 1") == CommandResult { stdout: expected }
-    ranked = run_rank(study, expected.replace(",\n", ",7\n"))
+    ranked = run_on("rank", study, expected.replace(",\n", ",7\n"))
     expect ranked.stdout.starts_with("The mean of the 4 results is 7.00.")
 
     // Sheets used to be printed with "" there.
     earlier = expected.replace("\",\n", "\",\"7\"\n").replace(",\n", ",7\n")
-    expect run_rank(study, earlier) == ranked
+    expect run_on("rank", study, earlier) == ranked
   })
 }
 
 test "numbers can be typed in full width, or partly so" with scenarios {
-  filled = bake_results("４．６ ＋８．９ －１．２ -0.8 ４.4 ０．３ ９．３ ５ｅ－１")
+  filled = with_results(bakes_sheet, "４．６ ＋８．９ －１．２ -0.8 ４.4 ０．３ ９．３ ５ｅ－１")
   expected = """
     The mean of the 8 results is 3.25.
     Estimates larger than ０．５ stand out: 3 of 7.
@@ -1367,8 +1381,12 @@ test "numbers can be typed in full width, or partly so" with scenarios {
     The predicted result is 4.50. Run these levels to confirm it.
     """
   with_tool(() => {
-    expect run_advise(bakes.replace("trials 8", "trials ８"), filled, "--want ４．５ --line ０．５")
-      == ranked_as(expected)
+    expect run_on(
+      "advise",
+      bakes.replace("trials 8", "trials ８"),
+      filled,
+      "--want ４．５ --line ０．５",
+    ) == reported_as(expected)
   })
 }
 
@@ -1403,9 +1421,13 @@ test "a number means the same in any mix of widths" (seed: u32) with scenarios {
   wide = partly_wide(plain, edit rng)
   with_tool(() => {
     [as_plain, as_wide] = [plain, wide].map(typed => {
-      run_advise(
+      run_on(
+        "advise",
         if place == "trials" { bakes.replace("trials 8", "trials {typed}") } else { bakes },
-        bake_results("{if place == "result" { typed } else { "7" }} 90 -12 -8 44 3 93 5"),
+        with_results(
+          bakes_sheet,
+          "{if place == "result" { typed } else { "7" }} 90 -12 -8 44 3 93 5",
+        ),
         "--want {if place == "want" { typed } else { "45" }} --line {if place == "line" { typed } else { "5" }}",
       )
     }) else panic("there are two")
@@ -1427,13 +1449,13 @@ test "other forms of digits aren't numbers, and other cells and options aren't w
     with scenarios {
   with_tool(() => {
     for odd in ["1²", "①", "−1", "ー１", "１。５", "１，５"] {
-      expect run_rank(bakes, bake_days.replace("52.1", odd))
+      expect run_on("rank", bakes, bake_days.replace("52.1", odd))
         == refused(2, "sheet: line 2: the result has to be a number, and not \"{odd}\"")
     }
 
-    expect run_rank(bakes, bake_days.replace("1,7,", "1,７,"))
+    expect run_on("rank", bakes, bake_days.replace("1,7,", "1,７,"))
       == refused(2, `sheet: line 2: the trial has to be from 1 to 8, and not "７"`)
-    expect run_rank(bakes, bake_days.replace("1,7,200", "1,7,２００"))
+    expect run_on("rank", bakes, bake_days.replace("1,7,200", "1,7,２００"))
       == refused(2, `sheet: line 2: Heat has to be "180 °C" or "200 °C", and not "２００ °C"`)
     expect run_command("sheet oven --seed １").exit_code == 2
     expect run_command("plan oven --effort １").exit_code == 2
@@ -1442,10 +1464,10 @@ test "other forms of digits aren't numbers, and other cells and options aren't w
 
 test "an ASCII minus before a full-width digit isn't taken for an option" with scenarios {
   with_tool(() => {
-    expected = run_advise(bakes, bake_days, "--want -.5 --line 0").stdout
-    expect run_advise(bakes, bake_days, "--want -．５ --line -０")
+    expected = run_on("advise", bakes, bake_days, "--want -.5 --line 0").stdout
+    expect run_on("advise", bakes, bake_days, "--want -．５ --line -０")
       == CommandResult { stdout: expected.replace("than 0", "than -０") }
-    expect run_advise(bakes, bake_days, "--want -．８e＋６１")
+    expect run_on("advise", bakes, bake_days, "--want -．８e＋６１")
       == refused(2, "--want has to be low, high, 0, or a number from 1e-60 to 1e60 in size")
   })
 }
