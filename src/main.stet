@@ -180,7 +180,7 @@ fn stop(exit: Exit, message: Str) -> u8 {
   io.report(exit.code, "fewtrials: {system.unquoted_line(message)}")
 }
 
-fn main() -> u8 {
+pub fn main() -> u8 {
   command = cli.read<Command>("fewtrials") catch e { return cli.report(e) }
   answer = run(command) catch e { return stop(e.exit, e.message) }
   io.with_stdout(write => print(answer, write)) catch e {

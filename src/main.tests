@@ -9,23 +9,11 @@ import ./samples {
   all_masks, as_csv, experiment_with, filled_rows, random_design, random_masks, sheet_with,
   study_of, study_text, trial_of,
 }
-
-const oven: Str = """
-  trials 8
-  setting Heat | 180 °C | 200 °C
-  setting Time | short | long
-  setting Fan | off | on
-  setting Rack
-  pair Heat * Time
-  """
-
-fn with_tool(scene: fn()) {
-  scenarios.run(main, autostart: false, files: [("oven", oven)], scene)
+import ./end_to_end/studies {
+  bake_days, bakes, bakes_sheet, four_settings, gate_results, lids, lids_results, oven,
+  oven_results, three_settings, two_days, two_days_ranking, two_settings, with_results,
 }
-
-fn refused(exit_code: u8, message: Str) -> CommandResult {
-  CommandResult { exit_code, stderr: "fewtrials: {message}\n" }
-}
+import ./end_to_end/tool { refused, reported_as, run_on, with_tool }
 
 test "plan shows each mask's effects" with scenarios {
   expected = """
@@ -102,20 +90,6 @@ test "with no seed, sheet says how to get the same order again" with scenarios {
     expect run_command("sheet oven {option}") == CommandResult { stdout: first.stdout }
   })
 }
-
-// The results are 50 + 5 Heat - 2 Fan + 1 Heat × Time, with high as 1 and low as -1. An estimate
-// is the whole change from low to high, so it's twice that.
-const oven_results: Str = """
-  run,trial,Heat,Time,Fan,Rack,result
-  1,5,200 °C,long,off,low,58
-  2,8,180 °C,short,off,low,48
-  3,1,200 °C,long,on,high,54
-  4,3,200 °C,short,on,low,52
-  5,2,180 °C,long,on,low,42
-  6,7,200 °C,short,off,high,56
-  7,4,180 °C,short,on,high,44
-  8,6,180 °C,long,off,high,46
-  """
 
 test "rank finds the effects, and lists what each could be confused with" with scenarios {
   expected = """
@@ -233,62 +207,6 @@ test "a large sheet with a missing, repeated or altered trial is refused" with s
   })
 }
 
-const three_settings: Str = "trials 8\nsetting Heat\nsetting Time\nsetting Rack\n"
-const four_settings: Text = "{three_settings}setting Gate\n"
-
-// Runs `rank` or `advise` on these two files.
-fn run_on(command: Str, study: Str, sheet_text: [u8], options: Str = "") -> CommandResult {
-  write_file("study", study)
-  write_file("sheet", sheet_text)
-  run_command("{command} study sheet {options}")
-}
-
-// A whole ranking or advice, given all that comes before its footnotes.
-fn reported_as(top: Str) -> CommandResult {
-  stdout = """
-    {top}
-
-    An estimate is the mean result where its effect is high, less the mean where it's low.
-    A pair is high where its two settings are both high or both low.
-    The trials can't tell apart the effects that are joined by "or", as they share a mask.
-    Interactions of three or more settings aren't listed.
-
-    """
-  CommandResult { stdout }
-}
-
-// By chance, it was Monday just where Heat × Rack is low.
-const two_days: Str = """
-  run,trial,Heat,Time,Rack,Gate,result,Day
-  1,7,high,low,low,high,11.8,Monday
-  2,4,low,low,high,high,8.3,Monday
-  3,5,high,high,low,low,11.5,Monday
-  4,2,low,high,high,low,8.1,Monday
-  5,6,low,high,low,high,7.9,Tuesday
-  6,1,high,high,high,high,12.4,Tuesday
-  7,3,high,low,high,low,12.0,Tuesday
-  8,8,low,low,low,low,7.2,Tuesday
-
-  """
-
-const two_days_ranking: Str = """
-  The mean of the 8 results is 9.90.
-  Column "Day" isn't in the study. If it's a setting, add it to see its pairs.
-
-  Rank  Estimate  Size              Mask  Effect
-     1     +4.05  ################  001   Heat
-     2     +0.60  ##                100   Rack
-     3     +0.40  ##                111   Gate
-     4     +0.15  #                 010   Time
-     5     -0.10                    011   Heat × Time
-                                            or Rack × Gate
-     6     -0.05                    101   Heat × Rack
-                                            or Time × Gate
-                                            or column "Day"
-     7     -0.05                    110   Heat × Gate
-                                            or Time × Rack
-  """
-
 fn without_line(text: Str, unwanted: Str) -> Text {
   text.lines().filter(line => line.trim() != unwanted).join("\n")
 }
@@ -318,19 +236,6 @@ test "an extra column doesn't hide an altered trial" with scenarios {
       == refused(2, "sheet: line 5: Heat isn't at the level that was planned for trial 2")
   })
 }
-
-const gate_results: Str = """
-  run,trial,Heat,Time,Rack,Gate,result
-  1,5,high,high,low,low,11.5
-  2,8,low,low,low,low,7.2
-  3,1,high,high,high,high,12.4
-  4,3,high,low,high,low,12.0
-  5,2,low,high,high,low,8.1
-  6,7,high,low,low,high,11.8
-  7,4,low,low,high,high,8.3
-  8,6,low,high,low,high,7.9
-
-  """
 
 test "a dropped setting is named as an extra column, even with a blank cell" with scenarios {
   expected = """
@@ -495,8 +400,6 @@ test "any extra columns add just their own lines to a ranking" (seed: u32) with 
   })
 }
 
-const two_settings: Str = "trials 4\nsetting Heat\nsetting Time\n"
-
 test "a tiny estimate or mean is shown as zero, with no sign" with scenarios {
   filled = """
     run,trial,Heat,Time,result
@@ -540,9 +443,6 @@ test "a row with only a note is refused" with scenarios {
       == refused(2, `sheet: line 10: the trial has to be from 1 to 8, and not ""`)
   })
 }
-
-const lids: Str = embed "../examples/lids.txt"
-const lids_results: [u8] = embed "../examples/lids-results.csv"
 
 test "advise shows what stands out, and the best levels" with scenarios {
   expected = """
@@ -651,15 +551,6 @@ test "naming a pair puts its estimate to use, with the same sheet" with scenario
     expect run_on("advise", "{welds}\npair Tip * Coating", weld_results, "--want high")
       == reported_as(expected)
   })
-}
-
-// Types a result at the end of each row. They're in the order of the runs, with spaces between
-// them.
-fn with_results(blank: Str, results: Str) -> Text {
-  lines = blank.lines()
-  var text = "{lines[0]}\n"
-  for i, result in results.words().list() { text.add("{lines[i + 1]}{result}\n") }
-  text
 }
 
 const cuts: Str = """
@@ -1072,26 +963,6 @@ test "at every --height, rank prints a slow cut of the whole ranking" (seed: u32
   })
 }
 
-const bakes: Str = """
-  trials 8
-  setting Heat | 180 °C | 200 °C
-  setting Time | short | long
-  setting Rack
-  pair Heat * Time
-  """
-
-const bakes_sheet: Str = """
-  run,trial,Heat,Time,Rack,result
-  1,7,200 °C,short,low,
-  2,1,200 °C,long,high,
-  3,4,180 °C,short,high,
-  4,8,180 °C,short,low,
-  5,3,200 °C,short,high,
-  6,2,180 °C,long,high,
-  7,5,200 °C,long,low,
-  8,6,180 °C,long,low,
-  """
-
 test "when every estimate is 0, the mean and the prediction are shown in full" with scenarios {
   expected = """
     The mean of the 8 results is 100.25.
@@ -1266,19 +1137,6 @@ test "a smaller slip, or two slips, aren't pointed out" with scenarios {
   )
   with_tool(() => { expect run_on("rank", lids, slipped).stdout.lines()[1] == "" })
 }
-
-const bake_days: Str = """
-  run,trial,Heat,Time,Rack,result,Day
-  1,7,200 °C,short,low,52.1,mon
-  2,1,200 °C,long,high,54.3,tue
-  3,4,180 °C,short,high,48.7,mon
-  4,8,180 °C,short,low,48.2,mon
-  5,3,200 °C,short,high,51.6,mon
-  6,2,180 °C,long,high,49.9,tue
-  7,5,200 °C,long,low,54.8,tue
-  8,6,180 °C,long,low,50.4,tue
-
-  """
 
 test "a far result comes before the extra columns, and takes none of the --height" with scenarios {
   expected = """
