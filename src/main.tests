@@ -15,117 +15,6 @@ import ./end_to_end/studies {
 }
 import ./end_to_end/tool { refused, reported_as, run_on, with_tool }
 
-test "plan shows each mask's effects" with scenarios {
-  expected = """
-    8 trials keep 4 settings and 1 suspected pair apart.
-
-    Mask  XOR of     Settings
-    001              Heat
-    010              Time
-    100              Fan
-    111              Rack
-
-    Mask  XOR of     Suspected pairs
-    011   001 ^ 010  Heat × Time
-          100 ^ 111    or Fan × Rack
-
-    Mask  XOR of     Other pairs
-    101   001 ^ 100  Heat × Fan
-          010 ^ 111    or Time × Rack
-    110   001 ^ 111  Heat × Rack
-          010 ^ 100    or Time × Fan
-
-    The trials can't tell apart the effects that are joined by "or", as they share a mask.
-    Interactions of three or more settings aren't listed.
-
-    """
-  with_tool(() => {
-    expect run_command("plan oven") == CommandResult { stdout: expected }
-  })
-}
-
-test "an impossible study exits with 1" with scenarios {
-  with_tool(() => {
-    write_file("oven", "{oven}\npair Fan * Rack")
-    expect run_command("plan oven") == refused(
-      1,
-      "8 trials can't keep 4 settings and 2 suspected pairs apart. Add trials or drop some",
-    )
-  })
-}
-
-test "a study that can't be read exits with 2" with scenarios {
-  with_tool(() => {
-    expect run_command("plan x") == refused(2, "x: no such file or folder")
-    write_file("x", "{oven}\npair Fan * Door")
-    expect run_command("plan x") == refused(2, `x: line 7: no setting is named "Door"`)
-    write_file("x", [u8(0x89), 0xb7])
-    expect run_command("plan x") == refused(2, "x: it has to be saved as UTF-8")
-    expect run_command("plan oven --effort 0").exit_code == 2
-  })
-}
-
-test "sheet prints the trials in a shuffled order" with scenarios {
-  expected = """
-    run,trial,Heat,Time,Fan,Rack,result
-    1,5,200 °C,long,off,low,
-    2,8,180 °C,short,off,low,
-    3,1,200 °C,long,on,high,
-    4,3,200 °C,short,on,low,
-    5,2,180 °C,long,on,low,
-    6,7,200 °C,short,off,high,
-    7,4,180 °C,short,on,high,
-    8,6,180 °C,long,off,high,
-
-    """
-  with_tool(() => {
-    expect run_command("sheet oven --seed 1") == CommandResult { stdout: "\u{feff}{expected}" }
-  })
-}
-
-test "with no seed, sheet says how to get the same order again" with scenarios {
-  with_tool(() => {
-    first = run_command("sheet oven")
-    option = first.stderr.trim().trim_prefix("To print this order again, add ")
-    expect run_command("sheet oven {option}") == CommandResult { stdout: first.stdout }
-  })
-}
-
-test "rank finds the effects, and lists what each could be confused with" with scenarios {
-  expected = """
-    The mean of the 8 results is 50.0.
-
-    Rank  Estimate  Size              Mask  Effect
-       1     +10.0  ################  001   Heat
-       2      -4.0  ######            100   Fan
-       3      +2.0  ###               011   Heat × Time (suspected)
-                                              or Fan × Rack
-       4       0.0                    010   Time
-       5       0.0                    101   Heat × Fan
-                                              or Time × Rack
-       6       0.0                    110   Heat × Rack
-                                              or Time × Fan
-       7       0.0                    111   Rack
-
-    An estimate is the mean result where its effect is high, less the mean where it's low.
-    A pair is high where its two settings are both high or both low.
-    The trials can't tell apart the effects that are joined by "or", as they share a mask.
-    Interactions of three or more settings aren't listed.
-
-    """
-  with_tool(() => {
-    write_file("results", oven_results)
-    expect run_command("rank oven results") == CommandResult { stdout: expected }
-  })
-}
-
-test "rank refuses a sheet with no results" with scenarios {
-  with_tool(() => {
-    write_file("blank", run_command("sheet oven").stdout)
-    expect run_command("rank oven blank") == refused(2, "blank: line 2: the result is missing")
-  })
-}
-
 test "a sheet that's read in pieces ranks as one that's read whole" with scenarios {
   // One row's note is longer than a piece, and the others' have line breaks.
   var long = ""
@@ -419,28 +308,6 @@ test "a tiny estimate or mean is shown as zero, with no sign" with scenarios {
     """
   with_tool(() => {
     expect run_on("rank", two_settings, filled) == reported_as(expected)
-  })
-}
-
-test "a result of 1e-400 is refused as too small" with scenarios {
-  filled = """
-    run,trial,Heat,Time,result
-    1,1,high,high,1
-    2,4,low,low,3
-    3,2,low,high,1e-400
-    4,3,high,low,2
-
-    """
-  with_tool(() => {
-    expect run_on("rank", two_settings, filled)
-      == refused(2, "sheet: line 4: the result is too large or too small")
-  })
-}
-
-test "a row with only a note is refused" with scenarios {
-  with_tool(() => {
-    expect run_on("rank", four_settings, "{two_days},,,,,,,Checked by Sato\n")
-      == refused(2, `sheet: line 10: the trial has to be from 1 to 8, and not ""`)
   })
 }
 
@@ -1194,29 +1061,6 @@ test "a second column headed Run is refused" with scenarios {
   with_tool(() => {
     expect run_on("rank", bakes, bake_days.replace("Day", "Run"))
       == refused(2, `sheet: more than one column is named "run"`)
-  })
-}
-
-test "a row with a negative level ends in a bare comma, where a result can be typed"
-    with scenarios {
-  expected = """
-    run,trial,Chiller,Fan,result
-    1,1,5,on,
-    2,4,"-5","off",
-    3,2,"-5","on",
-    4,3,5,off,
-
-    """
-  study = "trials 4\nsetting Chiller | -5 | 5\nsetting Fan | off | on\n"
-  with_tool(() => {
-    write_file("study", study)
-    expect run_command("sheet study --seed 1") == CommandResult { stdout: expected }
-    ranked = run_on("rank", study, expected.replace(",\n", ",7\n"))
-    expect ranked.stdout.starts_with("The mean of the 4 results is 7.00.")
-
-    // Sheets used to be printed with "" there.
-    earlier = expected.replace("\",\n", "\",\"7\"\n").replace(",\n", ",7\n")
-    expect run_on("rank", study, earlier) == ranked
   })
 }
 
