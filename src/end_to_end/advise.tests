@@ -4,7 +4,7 @@ import server/scenarios { CommandResult }
 import ../design { Design }
 import ../reference_advice { expected_advice }
 import ../samples { experiment_with, random_design, sheet_with, study_of, study_text }
-import ./studies { lids, lids_results, with_results }
+import ./studies { lids, lids_results, three_settings, with_results }
 import ./tool { refused, reported_as, run_on, with_tool }
 
 const welds: Str = """
@@ -132,6 +132,43 @@ test "naming a pair puts its estimate to use, with the same sheet" with scenario
     .replace("571.5", "586.8")
   with_tool(() => {
     expect run_on("advise", "{welds}\npair Tip * Coating", weld_results, "--want high")
+      == reported_as(expected)
+  })
+}
+
+test "each estimate that stands out and isn't used has a line that says so" with scenarios {
+  filled = """
+    run,trial,Heat,Time,Rack,result
+    1,5,high,high,low,-4.2
+    2,8,low,low,low,-5.0
+    3,1,high,high,high,-2.0
+    4,3,high,low,high,-4.6
+    5,2,low,high,high,-5.0
+    6,7,high,low,low,-4.4
+    7,4,low,low,high,-4.0
+    8,6,low,high,low,-4.8
+    """
+  expected = """
+    The mean of the 8 results is -4.250.
+    Estimates larger than 0.7 stand out: 3 of 7.
+
+    Rank  Estimate  Size              Mask  Effect
+       1    +0.900  ################  001   Heat
+       2    +0.900  ################  011   Heat × Time
+       3    +0.900  ################  111   (noise, or three or more settings)
+
+    Rank 2 isn't used, as it has no setting or suspected pair.
+    Rank 3 isn't used, as it has no setting or suspected pair.
+
+    Best levels:
+      Heat: low
+      Time: low or high
+      Rack: low or high
+
+    The predicted result is -4.700. Run these levels to confirm it.
+    """
+  with_tool(() => {
+    expect run_on("advise", three_settings, filled, "--want -５ --line 0.7")
       == reported_as(expected)
   })
 }

@@ -51,6 +51,30 @@ test "--height never shows an estimate with only part of its list" with scenario
   })
 }
 
+test "--height stops at the first rank that doesn't fit, though a later one would" with scenarios {
+  filled = """
+    run,trial,Heat,Time,Rack,Gate,result
+    1,5,high,high,low,low,15.7
+    2,8,low,low,low,low,12.1
+    3,1,high,high,high,high,16.1
+    4,3,high,low,high,low,8.2
+    5,2,low,high,high,low,12.0
+    6,7,high,low,low,high,7.6
+    7,4,low,low,high,high,11.7
+    8,6,low,high,low,high,12.4
+    """
+  expected = """
+    The mean of the 8 results is 11.98.
+
+    Rank  Estimate  Size              Mask  Effect
+       1     +4.15  ################  010   Time
+    Ranks 2 to 7 are left out. The next estimate is +3.85.
+    """
+  with_tool(() => {
+    expect run_on("rank", four_settings, filled, "--height 2") == reported_as(expected)
+  })
+}
+
 test "a table that fits its --height is unchanged" with scenarios {
   with_tool(() => {
     for height in ["11", "12", "1000000", "+011", "1 --height 11"] {

@@ -32,6 +32,47 @@ test "plan shows each mask's effects" with scenarios {
   })
 }
 
+test "a study can be typed on a Japanese keyboard, and a repeated pair counts once" with scenarios {
+  study = """
+    # 焼成
+    trials\u{3000}８
+    setting\u{3000}温度｜低｜高
+    setting 時間
+    setting 送風
+    setting 棚
+    pair 温度 × 時間
+    pair 時間＊温度
+
+    """
+  expected = """
+    8 trials keep 4 settings and 1 suspected pair apart.
+
+    Mask  XOR of     Settings
+    001              温度
+    010              時間
+    100              送風
+    111              棚
+
+    Mask  XOR of     Suspected pairs
+    011   001 ^ 010  温度 × 時間
+          100 ^ 111    or 送風 × 棚
+
+    Mask  XOR of     Other pairs
+    101   001 ^ 100  温度 × 送風
+          010 ^ 111    or 時間 × 棚
+    110   001 ^ 111  温度 × 棚
+          010 ^ 100    or 時間 × 送風
+
+    The trials can't tell apart the effects that are joined by "or", as they share a mask.
+    Interactions of three or more settings aren't listed.
+
+    """
+  with_tool(() => {
+    write_file("study", study.replace("\n", "\r\n"))
+    expect run_command("plan study") == CommandResult { stdout: expected }
+  })
+}
+
 test "an impossible study exits with 1" with scenarios {
   with_tool(() => {
     write_file("oven", "{oven}\npair Fan * Rack")

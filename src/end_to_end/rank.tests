@@ -1,7 +1,7 @@
 // `rank`, and the small sheets that it refuses. main.tests has the large ones.
 import server/scenarios { CommandResult, run_command, write_file }
 import ./studies { four_settings, oven, oven_results, two_days, two_settings }
-import ./tool { refused, run_on, with_tool }
+import ./tool { refused, reported_as, run_on, with_tool }
 
 test "rank finds the effects, and lists what each could be confused with" with scenarios {
   expected = """
@@ -31,10 +31,63 @@ test "rank finds the effects, and lists what each could be confused with" with s
   })
 }
 
+test "a sheet can have moved columns, other capitals, spaces and no run column" with scenarios {
+  filled = """
+    \u{feff} result,GATE,trial,Heat ,Time,Rack
+    13.5,low,5,high,high,low
+     7.4,LOW,8,Low ,low,low
+    14.2,high,1,high,high,high
+     12.6,LOW,3,High ,low,high
+    9.1,low,2,low,high,high
+     12.9,HIGH,7,High ,low,low
+    8.8,high,4,low,low,high
+     8.3,HIGH,6,Low ,high,low
+    """
+  expected = """
+    The mean of the 8 results is 10.85.
+
+    Rank  Estimate  Size              Mask  Effect
+       1     +4.90  ################  001   Heat
+       2     +0.85  ###               010   Time
+       3     +0.65  ##                100   Rack
+       4     -0.45  #                 101   Heat × Rack
+                                              or Time × Gate
+       5     +0.40  #                 111   Gate
+       6     +0.25  #                 011   Heat × Time
+                                              or Rack × Gate
+       7     +0.10                    110   Heat × Gate
+                                              or Time × Rack
+    """
+  with_tool(() => {
+    expect run_on("rank", four_settings, filled.replace("\n", "\r\n")) == reported_as(expected)
+  })
+}
+
 test "rank refuses a sheet with no results" with scenarios {
   with_tool(() => {
     write_file("blank", run_command("sheet oven").stdout)
     expect run_command("rank oven blank") == refused(2, "blank: line 2: the result is missing")
+  })
+}
+
+test "rank refuses a study whose pairs share a mask on the sheet" with scenarios {
+  study = "{four_settings}pair Heat * Time\npair Rack * Gate\n"
+  filled = """
+    run,trial,Heat,Time,Rack,Gate,result
+    1,5,high,high,low,low,13.5
+    2,8,low,low,low,low,7.4
+    3,1,high,high,high,high,14.2
+    4,3,high,low,high,low,12.6
+    5,2,low,high,high,low,9.1
+    6,7,high,low,low,high,12.9
+    7,4,low,low,high,high,8.8
+    8,6,low,high,low,high,8.3
+    """
+  with_tool(() => {
+    expect run_on("rank", study, filled) == refused(
+      2,
+      `sheet: these trials can't tell "Heat × Time" from "Rack × Gate", and the study names both`,
+    )
   })
 }
 

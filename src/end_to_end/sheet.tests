@@ -51,3 +51,24 @@ test "a row with a negative level ends in a bare comma, where a result can be ty
     expect run_on("rank", study, earlier) == ranked
   })
 }
+
+test "an amount in yen, or a date with an era's initial, has no mark" with scenarios {
+  study = """
+    trials 4
+    setting Price | ¥100 | ¥200
+    setting Made | R6.1.2 | H30/4/1
+    setting Lot | 007 | new
+    """
+  expected = """
+    run,trial,Price,Made,Lot,result
+    1,1,¥200,H30/4/1,new,
+    2,4,¥100,R6.1.2,new,
+    3,2,¥100,H30/4/1,"'007",
+    4,3,¥200,R6.1.2,"'007",
+
+    """
+  with_tool(() => {
+    write_file("study", study)
+    expect run_command("sheet study --seed 1") == CommandResult { stdout: "\u{feff}{expected}" }
+  })
+}

@@ -1,10 +1,12 @@
-// The digits and signs of the numbers that `rank` and `advise` print.
+// The digits, signs and bars of the numbers that `rank` and `advise` print.
 import random
 import server/scenarios
 import ../design { Design }
 import ../reference_figure { by_hand }
 import ../samples { all_masks, sheet_with, study_of, study_text }
-import ./studies { bakes, bakes_sheet, lids, lids_results, two_settings, with_results }
+import ./studies {
+  bakes, bakes_sheet, lids, lids_results, three_settings, two_settings, with_results,
+}
 import ./tool { reported_as, run_on, with_tool }
 
 test "a tiny estimate or mean is shown as zero, with no sign" with scenarios {
@@ -88,6 +90,35 @@ test "a half goes away from zero" with scenarios {
       == reported_as(expected)
     expect run_on("rank", bakes, with_results(bakes_sheet, halfway_results.replace("2.", "-2.")))
       == reported_as(expected.replace("2.238", "-2.238").replace("+", "-"))
+  })
+}
+
+test "a bar is rounded to the nearest #, and may have none" with scenarios {
+  filled = """
+    run,trial,Heat,Time,Rack,result
+    1,5,high,high,low,5.4453125
+    2,8,low,low,low,4.5390625
+    3,1,high,high,high,5.4765625
+    4,3,high,low,high,5.5546875
+    5,2,low,high,high,4.4609375
+    6,7,high,low,low,5.5234375
+    7,4,low,low,high,4.5703125
+    8,6,low,high,low,4.4296875
+    """
+  expected = """
+    The mean of the 8 results is 5.000.
+
+    Rank  Estimate  Size              Mask  Effect
+       1    +1.000  ################  001   Heat
+       2    -0.094  ##                010   Time
+       3    +0.031  #                 100   Rack
+       4    +0.016                    011   Heat × Time
+       5     0.000                    101   Heat × Rack
+       6     0.000                    110   Time × Rack
+       7     0.000                    111   (noise, or three or more settings)
+    """
+  with_tool(() => {
+    expect run_on("rank", three_settings, filled) == reported_as(expected)
   })
 }
 
