@@ -64,6 +64,12 @@ test "results that never change have no bars" {
   expect not report.contains("#")
 }
 
+// Both of the second bars are exactly 1.5 long.
+test "a bar goes by floats, so an exact half can go either way" {
+  (results, bar_text) = each(([35.0, 3.0, 32.0, 0.0], "##"), ([3.5, 0.3, 3.2, 0.0], "#"))
+  expect report_of(results).lines()[4].words().get(2) == bar_text
+}
+
 test "a mask with no setting or pair is still listed" {
   expect top_names(report_of([1.0, 1.0, 2.0, 2.0])) == ["(noise, or three or more settings)"]
 }
