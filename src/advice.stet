@@ -5,6 +5,7 @@ import ./noise
 import ./number { Number }
 import ./prediction { Best, Term }
 import ./ranking { Estimate, Ranking, is_largest_first }
+import ./unit { Unit, Units }
 
 pub type Want = low | high | near(Number)
 
@@ -12,8 +13,7 @@ pub data Request { want: Want, line: Number? }
 
 pub data Refusal { message: Text }
 
-// A worked-out line is in quarters of the ranking's unit.
-pub type Line = given(Number) | worked_out(i128)
+pub type Line = given(Number) | worked_out(Units)
 
 // The first `standing_out` estimates of the ranking are above the line.
 pub data Advice { line: Line, standing_out: Size, best: Best }
@@ -43,19 +43,24 @@ pub fn advise(design: Design, ranking: Ranking, request: Request, kept: [Bool?])
   claim if succeeds and request.line is some(given) { result.line == :given(given) }
   claim if succeeds {
     every i, estimate in ranking.estimates {
-      (i < result.standing_out) == noise.is_above(estimate, result.line.in_quarters(ranking))
+      (i < result.standing_out) == noise.is_above(estimate, result.line.in_units(ranking.unit))
     }
   }
 
   claim if succeeds {
     used = used_terms(design, ranking.estimates[..result.standing_out])
-    prediction.is_best(result.best, ranking.total, used, kept, request.want.goal(ranking))
+    prediction.is_best(result.best, ranking.mean, used, kept, request.want.goal(ranking.unit))
   }
 
   line = line_for(request, ranking)
-  standing_out = noise.count_above(ranking, line.in_quarters(ranking))
+  standing_out = noise.count_above(ranking, line.in_units(ranking.unit))
   terms = used_terms(design, ranking.estimates[..standing_out])
-  best = prediction.best_levels(ranking.total, terms, kept, request.want.goal(ranking)) catch e {
+  best = prediction.best_levels(
+    ranking.mean,
+    terms,
+    kept,
+    request.want.goal(ranking.unit),
+  ) catch e {
     fail Refusal {
       message: "there are {e.count} settings to choose, and the most is {max_settings}. "
         + "Raise --line, or keep some with --keep",
@@ -67,7 +72,7 @@ pub fn advise(design: Design, ranking: Ranking, request: Request, kept: [Bool?])
 
 fn line_for(request: Request, ranking: Ranking) -> Line {
   if request.line is some(given) { return :given(given) }
-  quarters = noise.work_out_line(ranking) catch e {
+  units = noise.work_out_line(ranking) catch e {
     why: Text = match e {
       :too_few_trials => "there are fewer than {noise.min_trials} trials"
       :no_noise => "too many estimates are 0"
@@ -76,21 +81,21 @@ fn line_for(request: Request, ranking: Ranking) -> Line {
     fail Refusal { message: "the noise can't be judged, as {why}. Give --line" }
   }
 
-  :worked_out(quarters)
+  :worked_out(units)
 }
 
-fn Line.in_quarters(self, ranking: Ranking) -> i128 {
+fn Line.in_units(self, unit: Unit) -> Units {
   match self {
-    :given(given) => given.in_quarters(ranking)
-    :worked_out(quarters) => quarters
+    :given(given) => given.in_units(unit)
+    :worked_out(units) => units
   }
 }
 
-fn Want.goal(self, ranking: Ranking) -> Goal {
+fn Want.goal(self, unit: Unit) -> Goal {
   match self {
     :low => :lowest
     :high => :highest
-    :near(target) => :nearest(target.in_quarters(ranking))
+    :near(target) => :nearest(target.in_units(unit))
   }
 }
 
@@ -101,12 +106,13 @@ fn used_terms(design: Design, standing_out: [Estimate]) -> List<Term> {
   }
 
   standing_out.filter_map(estimate => {
-    design.important_effect(estimate.mask).map(effect => Term { effect, half: estimate.contrast })
+    design.important_effect(estimate.mask).map(effect => Term { effect, half: estimate.change / 2 })
   })
 }
 
 // What an estimate that stands out adds to the prediction for some levels.
 spec fn share(estimate: Estimate, design: Design, highs: [Bool]) -> Int {
   effect = design.important_effect(estimate.mask) else return 0
-  if prediction.is_high_with(effect, highs) { estimate.contrast } else { -estimate.contrast }
+  half = estimate.change / 2
+  if prediction.is_high_with(effect, highs) { half } else { -half }
 }

@@ -4,8 +4,7 @@ part proofs/choices
 
 pub const max_settings = 24
 
-// The number to come near is in quarters of the unit that totals have.
-pub type Goal = lowest | highest | nearest(quarters: i128)
+pub type Goal = lowest | highest | nearest(target: i128)
 
 // A setting's own weight, and that of its pair with each setting before it.
 pub data Weights { own: i128, pairs: List<i128> }
@@ -89,6 +88,9 @@ fn Goal.prefers(self, a: i128, b: i128) -> Bool {
   match self {
     :lowest => a < b
     :highest => a > b
-    :nearest(quarters) => (a < b and quarters < 2 * (a + b)) or (a > b and quarters > 2 * (a + b))
+    :nearest(target) => {
+      (halfway_down, halfway_up) = ((a + b) >> 1, (a + b + 1) >> 1)
+      (a < b and target < halfway_up) or (a > b and target > halfway_down)
+    }
   }
 }

@@ -14,13 +14,13 @@ test "a pair can outweigh a setting's own sign" {
 test "a tie goes to the choice that's low at the first setting where they differ" {
   expect best_of_two(0, 0, 3, :lowest) == (false, true, 97)
   expect best_of_two(0, 0, 3, :highest) == (false, false, 103)
-  expect best_of_two(2, 1, 0, :nearest(400)) == (false, true, 99)
-  expect best_of_two(-2, 1, 0, :nearest(400)) == (false, false, 101)
+  expect best_of_two(2, 1, 0, :nearest(100)) == (false, true, 99)
+  expect best_of_two(-2, 1, 0, :nearest(100)) == (false, false, 101)
 }
 
 test "the nearest total wins, by however little or much" {
-  expect best_of_two(2, 1, 0, :nearest(401)) == (true, false, 101)
-  expect best_of_two(-2, 1, 0, :nearest(399)) == (true, true, 99)
+  expect best_of_two(8, 4, 0, :nearest(101)) == (true, false, 104)
+  expect best_of_two(-8, 4, 0, :nearest(99)) == (true, true, 96)
   expect best_of_two(2, 1, 0, :nearest(i128.max_value())) == (true, true, 103)
   expect best_of_two(-2, 1, 0, :nearest(i128.min_value())) == (true, false, 97)
 }

@@ -10,7 +10,7 @@ fn ranked(estimates: [Int]) -> Ranking {
 fn judged(estimates: [Int]) -> (F64, Int) {
   all = ranked(estimates)
   line = work_out_line(all)
-  (F64(line) / F64(4 * all.trials() * 10.pow(all.power)), count_above(all, line))
+  (F64(line) / F64(4 * all.trials() * 10.pow(all.unit.power)), count_above(all, line))
 }
 
 test "the line is 3.5 times the median, and an estimate on it doesn't stand out" {
@@ -33,5 +33,5 @@ test "the noise can't be judged from few trials, or if the line would be 0" {
 test "a given line is compared exactly" {
   (line, count) = each(("0", 2), ("2.99999999999999999999", 2), ("3", 1), ("1e60", 0))
   all = ranked([0, -3, 7])
-  expect Number.parse(line).map(given => count_above(all, given.in_quarters(all))) == count
+  expect Number.parse(line).map(given => count_above(all, given.in_units(all.unit))) == count
 }

@@ -3,19 +3,20 @@ part proofs/prediction
 
 import ./choices { Choice, Goal, Weights, agree_before, is_high_in, max_settings, plus_if, signed }
 import ./design { Effect }
+import ./unit { Units }
 
-// A used estimate. `half` is half of it, in the ranking's units.
-pub data Term { effect: Effect, half: i128 }
+// A used estimate. `half` is half of it.
+pub data Term { effect: Effect, half: Units }
 
 pub type Level = chosen(is_high: Bool) | kept(is_high: Bool) | either
 
 // It has a level for each setting of the study.
-pub data Best { levels: List<Level>, prediction: i128 }
+pub data Best { levels: List<Level>, prediction: Units }
 
 pub data TooManyToChoose { count: Size }
 
 // `kept` has an item for each setting, which is true if it's kept high.
-pub fn best_levels(mean: i128, terms: [Term], kept: [Bool?], goal: Goal) -> Best {
+pub fn best_levels(mean: Units, terms: [Term], kept: [Bool?], goal: Goal) -> Best {
   claim fails == (count_to_choose(terms, kept, kept.size) > 24)
   claim if succeeds { is_best(result, mean, terms, kept, goal) }
 
@@ -80,10 +81,10 @@ fn level_of(setting: Size, kept: [Bool?], open: [Size], choice: [Bool]) -> Level
 
 // The prediction in terms of just the settings to choose. The kept ones are worked in beforehand,
 // so that thousands of them don't slow the search.
-type Model { base: i128, weights: List<Weights> }
+type Model { base: Units, weights: List<Weights> }
   claim choices.has_earlier_pairs(@weights)
 
-fn Model.new(mean: i128, count: Size) -> Model {
+fn Model.new(mean: Units, count: Size) -> Model {
   weights = List.filled_by(count, at => Weights { own: 0, pairs: List.filled(at, i128(0)) })
   Model { base: mean, weights }
 }
@@ -108,7 +109,7 @@ fn Model.add(edit self, term: Term, kept: [Bool?], open: [Size]) {
   }
 }
 
-fn Model.add_setting(edit self, setting: Size, weight: i128, kept: [Bool?], open: [Size]) {
+fn Model.add_setting(edit self, setting: Size, weight: Units, kept: [Bool?], open: [Size]) {
   claim @weights.size == old @weights.size
   claim every highs: List<Bool> {
     if obeys(highs, kept) {
@@ -124,7 +125,7 @@ fn Model.add_setting(edit self, setting: Size, weight: i128, kept: [Bool?], open
   }
 }
 
-fn Model.add_own(edit self, at: Size, weight: i128) {
+fn Model.add_own(edit self, at: Size, weight: Units) {
   claim every choice: List<Bool> {
     gain(old self, self, choice) == plus_if(is_high_in(choice, at), weight)
   }
@@ -132,7 +133,7 @@ fn Model.add_own(edit self, at: Size, weight: i128) {
   @weights[at].own += weight
 }
 
-fn Model.add_pair(edit self, first: Size, second: Size, weight: i128) {
+fn Model.add_pair(edit self, first: Size, second: Size, weight: Units) {
   claim every choice: List<Bool> {
     gain(old self, self, choice)
       == plus_if(is_high_in(choice, first) == is_high_in(choice, second), weight)

@@ -44,7 +44,7 @@ fn slow_best(mean: Int, terms: [Term], kept: [Bool?], goal: Goal) -> Best {
   all.sorted_by(best => match goal {
     :lowest => Int(best.prediction)
     :highest => -Int(best.prediction)
-    :nearest(quarters) => Int(4 * best.prediction - quarters).abs()
+    :nearest(target) => Int(best.prediction - target).abs()
   })[0]
 }
 
@@ -52,11 +52,11 @@ test "the best levels are those that trying every one finds" (seed: u32) {
   var rng = random.new(seed)
   settings = rng.between(1, 6)
   terms = rng.sample(all_effects(settings), rng.below(12))
-    .map(effect => Term { effect, half: rng.between(-3, 3) })
+    .map(effect => Term { effect, half: 4 * rng.between(-3, 3) })
   kept: List<Bool?> =
     List.filled_by(settings, _ => if rng.chance(0.3) { some(rng.chance(0.5)) } else { none })
   goal = each(Goal.lowest, Goal.highest, Goal.nearest(rng.between(0, 80)))
-  expect best_levels(10, terms, kept, goal) == slow_best(10, terms, kept, goal)
+  expect best_levels(40, terms, kept, goal) == slow_best(40, terms, kept, goal)
 }
 
 test "only settings that are used and not kept count toward the limit" {

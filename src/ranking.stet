@@ -2,27 +2,27 @@
 import ./far_result
 import ./filled_sheet { Experiment, Measurement }
 import ./masks { Mask }
+import ./unit { Unit, Units, estimate_of, mean_of }
 import ./walsh { contrast }
 
-// `change` is the mean result where the mask is high, less the mean where it's low. It's exactly
-// twice `contrast`, in the ranking's units. The float only sizes its bar and the decimals.
-pub data Estimate { mask: Mask, change: F64, contrast: Int }
+// `change` is the mean result where the mask is high, less the mean where it's low. Its limit lets
+// a claim take its `abs`.
+pub data Estimate { mask: Mask, change: Units } where change > i128.min_value()
 
 // The estimates go from the largest change to the smallest, up or down. Ties are in order of mask.
-// `total` is the exact mean, in *units*. A result of 1 is 10^`power` units for each trial.
 // `far_trial` has a result that's far from all the others, and counts from 0.
-pub data Ranking { mean: F64, estimates: List<Estimate>, total: Int, power: Int, far_trial: Size? }
+pub data Ranking { unit: Unit, mean: Units, estimates: List<Estimate>, far_trial: Size? }
 
-pub fn Ranking.trials(self) -> Int { @estimates.size + 1 }
-
-// The results are added up as whole numbers, so that rounding can't break a tie or make an effect
-// out of nothing. With this many digits, the total of 65,536 results still fits in an Int.
-const digits_kept = 14
+pub fn Ranking.trials(self) -> Int { @unit.trials }
 
 pub fn rank(experiment: Experiment) -> Ranking {
   spec count = experiment.results.size
-  spec factor = ten_to(power_for(experiment.results))
-  spec numbers = whole_numbers(experiment.results, factor)
+  spec numbers =
+    whole_numbers(experiment.results, Unit.for_results(experiment.results).steps_in_one())
+  spec units_per_step = 4 * count
+
+  claim result.unit == Unit.for_results(experiment.results)
+  claim result.trials() == count and result.unit.per_step() == units_per_step
 
   // Every mask but 0 is ranked, just once.
   claim result.estimates.size == count - 1
@@ -30,13 +30,13 @@ pub fn rank(experiment: Experiment) -> Ranking {
     any estimate in result.estimates { estimate.mask == mask }
   }
 
-  // A mask is high in half of the trials, so this is its high mean less its low mean.
-  claim every estimate in result.estimates {
-    identical(estimate.change, 2.0 * F64(contrast(numbers, estimate.mask)) / F64(count) / factor)
-  }
+  // Mask 0 is high in every trial, so its contrast is the total.
+  claim result.mean * count == contrast(numbers, 0) * units_per_step
 
-  claim result.total == contrast(numbers, 0)
-  claim every estimate in result.estimates { estimate.contrast == contrast(numbers, estimate.mask) }
+  // Any other is high in half of them, so this is its high mean less its low mean.
+  claim every estimate in result.estimates {
+    estimate.change * count == 2 * contrast(numbers, estimate.mask) * units_per_step
+  }
 
   claim every j, later in result.estimates {
     every i in 0..j { outranks(numbers, result.estimates[i].mask, later.mask) }
@@ -47,31 +47,20 @@ pub fn rank(experiment: Experiment) -> Ranking {
     (result.far_trial == trial) == far_result.is_far(numbers, trial)
   }
 
-  power = power_for(experiment.results)
-  scale = ten_to(power)
-  results = whole_numbers(experiment.results, scale)
+  unit = Unit.for_results(experiment.results)
+  results = whole_numbers(experiment.results, unit.steps_in_one())
   far_trial = far_result.find(results)
   var contrasts = results
   walsh.transform(edit contrasts)
 
-  order = largest_first(contrasts)
-  trials = F64(contrasts.size)
-  Ranking {
-    mean: F64(contrasts[0]) / trials / scale,
-    estimates: order.map(mask => Estimate {
-      mask,
-      change: 2.0 * F64(contrasts[mask]) / trials / scale,
-      contrast: contrasts[mask],
-    }),
-    total: contrasts[0],
-    power,
-    far_trial,
-  }
+  estimates =
+    largest_first(contrasts).map(mask => Estimate { mask, change: estimate_of(contrasts[mask]) })
+  Ranking { unit, mean: mean_of(contrasts[0]), estimates, far_trial }
 }
 
 pub spec fn is_largest_first(estimates: [Estimate]) -> Bool {
   every j, later in estimates {
-    every i in 0..j { estimates[i].contrast.abs() >= later.contrast.abs() }
+    every i in 0..j { estimates[i].change.abs() >= later.change.abs() }
   }
 }
 
@@ -108,21 +97,4 @@ fn largest_first(contrasts: [Int]) -> List<Mask> {
   prove every mask in 1..contrasts.size { order[mask - 1] == mask }
   order.sort_by_int(mask => -contrasts[mask].abs())
   order
-}
-
-// Returns the power of ten that gives the largest result `digits_kept` digits before its point.
-fn power_for(results: [Measurement]) -> Int {
-  var largest = 0.0
-  for result in results { largest = max(largest, result.abs()) }
-  if largest == 0.0 { 0 } else { digits_kept - 1 - magnitude(largest) }
-}
-
-// Parsing gives the nearest float, which repeated multiplication may not.
-fn ten_to(power: Int) -> F64 {
-  "1e{power}".to_float() else panic("a result's size is limited")
-}
-
-// Returns the power of ten of a number's first digit.
-pub fn magnitude(number: F64) -> Int {
-  number.abs().log10().floor().to_int() else panic("the number is finite, and isn't 0")
 }

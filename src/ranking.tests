@@ -7,6 +7,15 @@ fn ranked(results: [F64]) -> Ranking {
   rank(Experiment { design: Design(study_of(results.size, 1), [1]), results: results.map(r => r) })
 }
 
+fn Ranking.as_float(self, units: Units) -> F64 {
+  F64(units) / F64(4 * @trials()) / 10.0.powi(@unit.power)
+}
+
+fn largest_change(results: [F64]) -> F64 {
+  ranking = ranked(results)
+  ranking.as_float(ranking.estimates[0].change)
+}
+
 fn mean_where(results: [F64], mask: Mask, high: Bool) -> F64 {
   var total = 0.0, count = 0
   for trial, result in results {
@@ -21,27 +30,28 @@ test "each mask's estimate is its high mean less its low mean, largest first" (s
   unit = each(1e-40, 1.0, 1e40)
   for _ in 0..each(2, 8, 32) { results.push(unit * (rng.float() - 0.3)) }
   ranking = ranked(results)
-  expect (ranking.mean - mean_where(results, 0, true)).abs() < 1e-13 * unit
+  expect (ranking.as_float(ranking.mean) - mean_where(results, 0, true)).abs() < 1e-13 * unit
   expect ranking.estimates.map(e => Int(e.mask)).sorted()
     == List.filled_by(results.size - 1, i => i + 1)
   expect ranking.estimates.map(e => -e.change.abs()).is_sorted()
   for estimate in ranking.estimates {
     plain = mean_where(results, estimate.mask, true) - mean_where(results, estimate.mask, false)
-    expect (estimate.change - plain).abs() < 2e-13 * unit
+    expect (ranking.as_float(estimate.change) - plain).abs() < 2e-13 * unit
   }
 }
 
 test "decimals that cancel give exactly 0, and ties go in order of mask" {
+  // A step is 1e-14, and has 16 units.
+  expect largest_change([0.1, 0.2, 0.2, 0.3]) == -0.1
   expect ranked([0.1, 0.2, 0.2, 0.3]).estimates == [
-    Estimate { mask: 1, change: -0.1, contrast: -20_000_000_000_000 },
-    Estimate { mask: 2, change: -0.1, contrast: -20_000_000_000_000 },
-    Estimate { mask: 3, change: 0.0, contrast: 0 },
+    Estimate { mask: 1, change: -160_000_000_000_000 },
+    Estimate { mask: 2, change: -160_000_000_000_000 },
+    Estimate { mask: 3, change: 0 },
   ]
   expect ranked([0.0, 0.0]) == Ranking {
-    mean: 0.0,
-    estimates: [Estimate { mask: 1, change: 0.0, contrast: 0 }],
-    total: 0,
-    power: 0,
+    unit: Unit { power: 0, trials: 2 },
+    mean: 0,
+    estimates: [Estimate { mask: 1, change: 0 }],
     far_trial: none,
   }
 }
@@ -49,15 +59,15 @@ test "decimals that cancel give exactly 0, and ties go in order of mask" {
 test "the most trials with the most digits don't overflow" {
   result = each(9.999_999_999_999_99, -1e60, 1e-60)
   ranking = ranked(List.filled(max_trials, result))
-  expect (ranking.mean / result - 1.0).abs() < 1e-13
-  expect ranking.estimates[0].change == 0.0
+  expect (ranking.as_float(ranking.mean) / result - 1.0).abs() < 1e-13
+  expect ranking.estimates[0].change == 0
 }
 
 test "results are rounded at the 14th digit of the largest" {
-  expect ranked([1e13, 1e13 - 1.0]).estimates[0].change == 1.0
-  expect ranked([1e13, 1e13 - 0.6]).estimates[0].change == 1.0
-  expect ranked([1e13, 1e13 - 0.4]).estimates[0].change == 0.0
-  expect ranked([0.4, -1e13]).estimates[0].change == 1e13
+  expect largest_change([1e13, 1e13 - 1.0]) == 1.0
+  expect largest_change([1e13, 1e13 - 0.6]) == 1.0
+  expect largest_change([1e13, 1e13 - 0.4]) == 0.0
+  expect largest_change([0.4, -1e13]) == 1e13
 }
 
 test "a result is far by its rounded value, and exactly twice the range isn't far" {

@@ -4,8 +4,9 @@ import unicode
 import ./design { Design, Effect }
 import ./extra_column { ExtraColumn }
 import ./masks { Mask }
-import ./ranking { Ranking, magnitude }
+import ./ranking { Ranking }
 import ./reference_figure { by_hand }
+import ./unit { Units, magnitude }
 
 // Lists each mask that's in use, with all of its effects and the XOR that gives each pair.
 pub fn plan_report(design: Design) -> Text {
@@ -68,23 +69,23 @@ pub fn ranking_report(
   extra_columns: [ExtraColumn],
 ) -> Text {
   places = decimal_places(ranking)
-  largest = ranking.estimates[0].change
+  largest = as_float(ranking, ranking.estimates[0].change)
   var rows: List<List<Text>> = [["Rank", "Estimate", "Size", "Mask", "Effect"]]
   for i, estimate in ranking.estimates {
     followers = extra_columns.filter(column => column.mask == estimate.mask)
     names = names_with(design, estimate.mask) + followers.map(column => "  or column {column.name}")
-    change = by_hand(estimate.contrast, design.study.trials / 2, -ranking.power, places, plus: "+")
+    change = figure(ranking, estimate.change, places, plus: "+")
     rows.push([
       "{i + 1}",
       change,
-      bar(estimate.change, largest),
+      bar(as_float(ranking, estimate.change), largest),
       binary(design, estimate.mask),
       names[0],
     ])
     for name in names[1..] { rows.push(["", "", "", "", name]) }
   }
 
-  mean = by_hand(ranking.total, design.study.trials, -ranking.power, places)
+  mean = figure(ranking, ranking.mean, places)
   advice = "isn't in the study. If it's a setting, add it to see its pairs."
   "The mean of the {design.study.trials} results is {mean}.\n"
     + far_lines(numbers)
@@ -92,6 +93,18 @@ pub fn ranking_report(
     + "\n"
     + unicode.format_table(rows, [:right, :right])
     + "\n{estimate_footnote}{footnote}"
+}
+
+// A step of the rounded results has four units for each trial.
+fn units_per_step(ranking: Ranking) -> Int { 4 * (ranking.estimates.size + 1) }
+
+fn figure(ranking: Ranking, units: Units, places: Int, plus: Str = "") -> Text {
+  by_hand(Int(units), units_per_step(ranking), -ranking.unit.power, places, plus)
+}
+
+fn as_float(ranking: Ranking, units: Units) -> F64 {
+  scale = "1e{ranking.unit.power}".to_float() else panic("it's a number")
+  F64(Int(units)) / F64(units_per_step(ranking)) / scale
 }
 
 fn far_lines(numbers: [Int]) -> Text {
@@ -127,12 +140,14 @@ fn names_with(design: Design, mask: Mask) -> List<Text> {
 // Shows two digits of the middle estimate, which is usually about the size of the noise, and three
 // of the largest. If they're all 0, it shows the whole mean.
 fn decimal_places(ranking: Ranking) -> Int {
-  changes = ranking.estimates.map(estimate => estimate.change).filter(change => change != 0.0)
+  changes = ranking.estimates
+    .map(estimate => as_float(ranking, estimate.change))
+    .filter(change => change != 0.0)
   if changes.is_empty() {
-    if ranking.mean == 0.0 { return 0 }
-    mean = by_hand(ranking.total, ranking.estimates.size + 1, -ranking.power, 100)
+    if ranking.mean == 0 { return 0 }
+    mean = figure(ranking, ranking.mean, 100)
     exact = (mean.cut('.').1 else "").bytes.find_last_where(c => c != '0').map(at => at + 1) else 0
-    return max(exact, 2 - magnitude(ranking.mean))
+    return max(exact, 2 - magnitude(as_float(ranking, ranking.mean)))
   }
 
   max(0, max(1 - magnitude(changes[changes.size / 2]), 2 - magnitude(changes[0])))

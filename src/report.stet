@@ -182,7 +182,7 @@ pub fn write_advice<E>(
   (figures, count) = (Figures(ranking), advice.standing_out)
   line = match advice.line {
     :given(number) => number.typed
-    :worked_out(quarters) => figures.of_quarters(quarters)
+    :worked_out(units) => figures.of_units(units)
   }
 
   var out = Output()
@@ -226,7 +226,7 @@ fn add_summary<E>(
   extra_columns: [ExtraColumn],
   write: fn([u8]) fails E,
 ) {
-  mean = Figures(ranking).of_units(ranking.total)
+  mean = Figures(ranking).of_units(ranking.mean)
   out.add("The mean of the {ranking.trials()} results is {mean}.\n")
   if ranking.far_trial is some(trial) {
     out.add("The result of trial {trial + 1} is far from all the others. Check it.\n")
@@ -254,11 +254,10 @@ fn add_table<E>(
   }
 
   figures = Figures(ranking)
-  largest = ranking.estimates[0].change
   widths: [Size; 4] = [
     max("Rank".size, "{ranking.estimates.size}".size) + gap,
     max("Estimate".size, figures.of_estimate(ranking.estimates[0]).size) + gap,
-    max("Size".size, bar(largest, largest).size) + gap,
+    max("Size".size, figures.bar(ranking.estimates[0]).size) + gap,
     mask_column_width(design),
   ]
   names = names_of(design)
@@ -271,10 +270,10 @@ fn add_table<E>(
     invariant Output.end_line.calls.size
       == page.table_lines(design, ranking.estimates[..i], extra_columns)
 
-    (change, mask) = (estimate.change, estimate.mask)
+    mask = estimate.mask
     add_cells(
       edit out,
-      ["{i + 1}", figures.of_estimate(estimate), bar(change, largest), binary(design, mask)],
+      ["{i + 1}", figures.of_estimate(estimate), figures.bar(estimate), binary(design, mask)],
       widths,
     )
 
@@ -321,12 +320,3 @@ const estimate_footnote: Str = """
   A pair is high where its two settings are both high or both low.
 
   """
-
-const longest_bar = 16
-
-fn bar(change: F64, largest: F64) -> Text {
-  if change == 0.0 { return "" }
-  length = (F64(longest_bar) * (change / largest).abs()).round().to_int(0, longest_bar)
-    else panic("no estimate is larger than the first")
-  "#".repeat(length)
-}

@@ -6,6 +6,7 @@ import ./planner
 import ./reference_figure { by_hand }
 import ./reference_report
 import ./samples { all_pairs, blank_sheet, random_masks, study_of, trial_of }
+import ./unit { Units }
 import ./walsh
 
 fn ranking_report(design: Design, ranking: Ranking, extra_columns: [ExtraColumn] = []) -> Text {
@@ -114,8 +115,9 @@ test "a study refuses every character that a table would have to change" {
   expect unicode.format_table([[safe]], []) == "{safe}\n"
 }
 
-fn expect_shown_as(units: Int, ranked: Ranking, shown: Str, plus: Str) {
-  digits = by_hand(units.abs(), ranked.trials(), -ranked.power, (shown.cut('.').1 else "").size)
+fn expect_shown_as(units: Units, ranked: Ranking, shown: Str, plus: Str) {
+  places = (shown.cut('.').1 else "").size
+  digits = by_hand(Int(units.abs()), 4 * ranked.trials(), -ranked.unit.power, places)
   sign = if digits.to_float() == 0.0 { "" } else if units < 0 { "-" } else { plus }
   expect shown == "{sign}{digits}"
 }
@@ -132,9 +134,9 @@ test "a number has its sign just if one of its shown digits isn't 0" (seed: u32)
   ranked = ranking.rank(Experiment { design, results })
   lines = ranking_report(design, ranked).lines().map(line => line.words().map(word => copy word))
   first_row = 1 + (lines.find_where(words => words.has("Rank")) else panic("there's a heading"))
-  expect_shown_as(ranked.total, ranked, lines[0][7].trim_suffix("."), plus: "")
+  expect_shown_as(ranked.mean, ranked, lines[0][7].trim_suffix("."), plus: "")
   for i, estimate in ranked.estimates {
-    expect_shown_as(2 * estimate.contrast, ranked, lines[first_row + i][1], plus: "+")
+    expect_shown_as(estimate.change, ranked, lines[first_row + i][1], plus: "+")
     expect lines[first_row + i][2..].has(binary(design, estimate.mask))
   }
 }

@@ -16,7 +16,7 @@ pub spec fn Goal.miss(self, total: Int) -> Int {
   match self {
     :lowest => total
     :highest => -total
-    :nearest(quarters) => max(4 * total - quarters, quarters - 4 * total)
+    :nearest(target) => max(total - target, target - total)
   }
 }
 
