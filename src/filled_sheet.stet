@@ -5,23 +5,15 @@ part proofs/filled_sheet
 import csv
 import unicode
 import ./design { Design }
+import ./experiment { Experiment }
 import ./extra_column { ExtraColumn }
-import ./full_width { plain_number }
+import ./full_width
 import ./level_record { Combination, LevelRecord, all_follow, is_low }
 import ./masks { is_high }
+import ./measurement { Measurement }
 import ./row_scanner { RowScanner, has_column }
 import ./study { Setting, Study, result_column, run_column, trial_column }
 import ./walsh
-
-// The range lets every estimate be printed without an exponent, in at most 100 decimal places.
-pub type Measurement = F64 where it == 0.0 or 1e-60 <= it.abs() <= 1e60
-
-// The results are in the order of the trials' numbers, and the extra columns in the sheet's order.
-pub data Experiment {
-  design: Design,
-  results: List<Measurement>,
-  extra_columns: List<ExtraColumn> = [],
-} where results.size == design.study.trials
 
 pub data BadSheet { message: Text }
 
@@ -348,27 +340,15 @@ fn read_result(cell: Str, line: Int) -> Measurement {
 
   text = unicode.trim(cell)
   if text.is_empty() { fail mistake(line, "the result is missing") }
-  if parse_measurement(text) is some(measured) { return measured }
-  if plain_number(text).to_float() is none {
-    fail mistake(line, "the result has to be a number, and not \"{text}\"")
+  reading = measurement.parse(text) catch e {
+    fail match e {
+      :not_a_number => mistake(line, "the result has to be a number, and not \"{text}\"")
+      :out_of_range => mistake(line, "the result is too large or too small")
+    }
   }
 
-  fail mistake(line, "the result is too large or too small")
+  reading.value
 }
-
-pub fn parse_measurement(text: Str) -> Measurement? {
-  plain = plain_number(text)
-  measured = try Measurement.of(try plain.to_float())
-
-  // A number that's too small for a float is parsed as 0.
-  if measured != 0.0 or is_written_as_zero(plain) { measured } else { none }
-}
-
-fn is_written_as_zero(number: Str) -> Bool {
-  not number[..number.find_in_or_end(exponent_marks)].bytes.any(c => c is '1'..='9')
-}
-
-const exponent_marks = ascii_set("eE")
 
 // Says what's wrong with a column that follows no mask. With high as 1 and low as -1, its contrast
 // for a mask is the number of trials in which the two agree, less the number in which they differ.

@@ -4,7 +4,8 @@ import io
 import system
 import ./advice { Advice, Request }
 import ./design { Design }
-import ./filled_sheet { Experiment, SheetReader }
+import ./experiment { Experiment }
+import ./filled_sheet { SheetReader }
 import ./keep
 import ./page { Height }
 import ./planner { Effort }

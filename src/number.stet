@@ -2,8 +2,7 @@
 // below an estimate of exactly 0.3.
 import big { Integer }
 import unicode
-import ./filled_sheet { parse_measurement }
-import ./full_width { plain_number }
+import ./measurement
 import ./unit { Unit, Units }
 
 // Its value is `digits` times 10^`power`.
@@ -12,14 +11,14 @@ pub type Number { pub readonly typed: Text, digits: Integer, power: Int }
 // Accepts just what a sheet accepts as a result.
 pub fn Number.parse(text: Str) -> Number? {
   typed = unicode.trim(text)
+  reading = measurement.parse(typed) catch _ { return none }
 
   // Only a zero can have an exponent that's far larger than its text is long.
-  measured = try parse_measurement(typed)
-  if measured == 0.0 {
+  if reading.value == 0.0 {
     return Number { typed, digits: Integer.from_int(0), power: 0 }
   }
 
-  lower = plain_number(typed).lower_ascii()
+  lower = reading.ascii.lower_ascii()
   (mantissa, after) = lower.cut('e')
   exponent = (after else "0").to_int() else panic("a result's size is limited")
   digits = Integer.parse_decimal(mantissa.replace(".", ""), max_digits: mantissa.size)

@@ -1,4 +1,4 @@
-import ./filled_sheet { Measurement }
+import ./measurement { Measurement }
 
 // With two trials and a largest result of 1e13, a step is 1, and has 8 units.
 fn units(text: Str, largest: Measurement = 1e13) -> Units? {
@@ -47,5 +47,7 @@ test "the largest and smallest numbers meet the largest and smallest results" {
 
 test "any text is a number just if it's a result" (picks: List<u8>) {
   text = picks.first_items(7).map(pick => "{Char("0019..eE+-"[pick % 10])}").join("")
-  expect (units(text) is none) == (parse_measurement(text) is none)
+  var is_result = true
+  _ = measurement.parse(text) catch _ { is_result = false }
+  expect (units(text) is not none) == is_result
 }

@@ -1,7 +1,8 @@
 // Estimates the effect of every mask from the results.
+import ./experiment { Experiment }
 import ./far_result
-import ./filled_sheet { Experiment, Measurement }
 import ./masks { Mask }
+import ./measurement { Measurement }
 import ./unit { Unit, Units, estimate_of, mean_of }
 import ./walsh { contrast }
 

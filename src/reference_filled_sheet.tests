@@ -2,9 +2,11 @@
 import csv
 import unicode
 import ./design { Design }
+import ./experiment { Experiment }
 import ./extra_column { ExtraColumn }
-import ./filled_sheet { BadSheet, Experiment, Measurement }
+import ./filled_sheet { BadSheet }
 import ./masks { Mask, is_high }
+import ./measurement { Measurement }
 import ./study { Setting, Study, result_column, run_column, trial_column }
 import ./walsh
 

@@ -1,7 +1,8 @@
 import csv
 import random
 import unicode
-import ./filled_sheet { Experiment, Measurement }
+import ./experiment { Experiment }
+import ./measurement { Measurement }
 import ./planner
 import ./reference_figure { by_hand }
 import ./reference_report

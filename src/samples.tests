@@ -3,7 +3,7 @@
 import csv
 import random { Rng }
 import ./design { Design }
-import ./filled_sheet { Experiment }
+import ./experiment { Experiment }
 import ./masks { Mask, TrialCount }
 import ./sheet
 import ./study { Pair, Setting, Study }

@@ -6,7 +6,7 @@
 //     pair Melt temperature * Gate size
 import unicode
 import ./assignment { partner_count }
-import ./full_width { plain_number }
+import ./full_width { number_in_ascii }
 import ./masks { TrialCount, max_trials }
 
 // `low` and `high` are the words for its two levels on the run sheet.
@@ -107,7 +107,7 @@ fn Draft.add_line(edit self, text: Str, line: Int) {
 
 fn Draft.set_trials(edit self, text: Str, line: Int) {
   if @trials is not none { fail mistake(line, "the number of trials was already given") }
-  if plain_number(text).to_int() is some(number) { @trials = TrialCount.of(number) }
+  if number_in_ascii(text).to_int() is some(number) { @trials = TrialCount.of(number) }
   if @trials is none {
     fail mistake(line, "trials must be a power of two from 2 to {max_trials}, such as 16 or 32")
   }

@@ -7,7 +7,7 @@
 // - A comparison or a tie can only turn at an even number: at an estimate, or halfway between two
 //   predictions. So an odd number can stand for any typed one that's between its two neighbors.
 import big { Integer }
-import ./filled_sheet { Measurement }
+import ./measurement { Measurement }
 
 pub type Units = i128
 

@@ -34,7 +34,7 @@ spec fn has_result(cell: [u8], measured: F64) -> Bool {
   opaque
 
   is_text(cell)
-    and plain_number(unicode.trim(cell)).to_float() is some(n)
+    and full_width.number_in_ascii(unicode.trim(cell)).to_float() is some(n)
     and identical(n, measured)
 }
 
