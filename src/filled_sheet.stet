@@ -304,7 +304,11 @@ fn find_column(positions: Map<Text, List<Size>>, name: Str) -> Size {
   at
 }
 
-fn cell_key(cell: Str) -> Text { unicode.name_key(csv.unescape_formula(unicode.trim(cell))) }
+// Cells that match have the same key.
+fn cell_key(cell: Str) -> Text { unicode.name_key(unmarked(cell)) }
+
+// Drops the spaces around a cell, and any ' that was put there for a spreadsheet.
+fn unmarked(cell: Str) -> Text { csv.unescape_formula(unicode.trim(cell)) }
 
 fn read_trial(cell: Str, trials: Int, line: Int) -> Int {
   claim if succeeds { has_number(cell.bytes, result) and 1 <= result <= trials }
@@ -322,17 +326,7 @@ fn read_level(cell: Str, setting: Setting, line: Int) -> Bool {
     return cell == setting.high
   }
 
-  respelled_level(cell, setting) else fail mistake(
-    line,
-    "{setting.name} has to be \"{setting.low}\" or \"{setting.high}\", and not \"{cell}\"",
-  )
-}
-
-fn respelled_level(cell: Str, setting: Setting) -> Bool? {
-  key = cell_key(cell)
-  if key == unicode.name_key(setting.high) { return true }
-  if key == unicode.name_key(setting.low) { return false }
-  none
+  setting.level_named(unmarked(cell)) else fail mistake(line, setting.wrong_level_message(cell))
 }
 
 fn read_result(cell: Str, line: Int) -> Measurement {

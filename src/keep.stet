@@ -1,7 +1,7 @@
 // Reads the `--keep` options, each of which holds one setting at a level.
 import unicode
 import ./advice { Refusal }
-import ./study { Setting, Study, with_plain_separators }
+import ./study { Study, with_plain_separators }
 
 // Returns an item for each setting: true if it's kept high, false if low, and otherwise none.
 pub fn kept_levels(study: Study, keeps: [Text]) -> List<Bool?> {
@@ -14,7 +14,8 @@ pub fn kept_levels(study: Study, keeps: [Text]) -> List<Bool?> {
     at = positions.get(unicode.name_key(name)) else fail mistake("no setting is named \"{name}\"")
     setting = study.settings[at]
     if kept[at] is not none { fail mistake("\"{setting.name}\" is kept twice") }
-    kept[at] = read_level(setting, level)
+    is_high = setting.level_named(level) else fail mistake(setting.wrong_level_message(level))
+    kept[at] = is_high
   }
 
   kept
@@ -27,14 +28,4 @@ fn split_keep(keep: Str) -> (Text, Text) {
   parts = plain.split_text("|").map(part => unicode.trim(part))
   if parts is [name, level] and not parts.has("") { return (name, level) }
   fail mistake("expected \"NAME | LEVEL\", and not \"{keep}\"")
-}
-
-// Returns true for the high level.
-fn read_level(setting: Setting, level: Str) -> Bool {
-  key = unicode.name_key(level)
-  if key == unicode.name_key(setting.high) { return true }
-  if key == unicode.name_key(setting.low) { return false }
-  fail mistake(
-    "{setting.name} has to be \"{setting.low}\" or \"{setting.high}\", and not \"{level}\""
-  )
 }

@@ -12,6 +12,18 @@ import ./masks { TrialCount, max_trials }
 // `low` and `high` are the words for its two levels on the run sheet.
 pub data Setting { name: Text, low: Text, high: Text }
 
+// Returns true for the high level and false for the low one, whatever the case of `word`.
+pub fn Setting.level_named(self, word: Str) -> Bool? {
+  key = unicode.name_key(word)
+  if key == unicode.name_key(@high) { return true }
+  if key == unicode.name_key(@low) { return false }
+  none
+}
+
+pub fn Setting.wrong_level_message(self, word: Str) -> Text {
+  "{@name} has to be \"{@low}\" or \"{@high}\", and not \"{word}\""
+}
+
 // Two settings, by their positions in the study.
 pub data Pair { first: Size, second: Size } where first < second
 

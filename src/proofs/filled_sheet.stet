@@ -46,7 +46,7 @@ spec fn has_level(cell: [u8], setting: Setting, high: Bool) -> Bool {
 spec fn has_respelled_level(cell: [u8], setting: Setting, high: Bool) -> Bool {
   opaque
 
-  is_text(cell) and respelled_level(cell, setting) == high
+  is_text(cell) and setting.level_named(unmarked(cell)) == high
 }
 
 spec fn is_scanner_for(scanner: RowScanner, columns: Columns, study: Study) -> Bool {
