@@ -22,7 +22,7 @@ data Columns {
   trial: Size,
   settings: List<Size>,
   result: Size,
-  notes: List<Size>,
+  extras: List<Size>,
   roles: List<Role>,
 }
   where every i, at in settings { roles.get(at) == Role.setting(i) },
@@ -33,11 +33,11 @@ data Columns {
         :trial => at == trial
         :setting(i) => settings.get(i) == at
         :result => at == result
-        :note | :run => true
+        :extra | :run => true
       }
     }
 
-type Role = trial | setting(Size) | result | note | run
+type Role = trial | setting(Size) | result | extra | run
 
 // Takes a sheet a piece at a time. It keeps each trial's result, and little else.
 pub type SheetReader {
@@ -50,8 +50,8 @@ pub type SheetReader {
   lines: List<Size>,  // This has the line of each trial, or 0 if it hasn't come.
   results: List<Measurement>,
   levels: LevelRecord,
-  lows: List<u64>,  // This is scratch space, for one row's levels.
-  notes: Map<Int, List<Text>> = Map(),
+  lows: List<u64>,                       // This is scratch space, for one row's levels.
+  extras: Map<Int, List<Text>> = Map(),  // This has the keys of each trial's extra cells.
 }
   claim @lines.size == @study.trials
   claim if @scanner is some(scanner) and @columns is some(columns) {
@@ -112,7 +112,7 @@ fn SheetReader.add_plain_row(edit self, row: Str) -> Bool {
   edit scanner = @scanner else return false
   if not scanner.scan(row, edit @lows) { return false }
 
-  var trial = 0, measured: Measurement = 0.0, notes = List<Text>()
+  var trial = 0, measured: Measurement = 0.0, extras = List<Text>()
   spec cells = row.bytes.parts(',')
   spec scanned = @lows
   {
@@ -135,7 +135,7 @@ fn SheetReader.add_plain_row(edit self, row: Str) -> Bool {
         :trial => trial = read_trial(cell, @study.trials, line)
         :setting(i) => mark_level(edit @lows, i, read_level(cell, @study.settings[i], line))
         :result => measured = read_result(cell, line)
-        :note => notes.push(cell_key(cell))
+        :extra => extras.push(cell_key(cell))
         :run => {}
       }
     }
@@ -144,7 +144,7 @@ fn SheetReader.add_plain_row(edit self, row: Str) -> Bool {
   }
 
   if @lines[trial - 1] != 0 { return false }
-  @add_trial(trial, line, measured, notes)
+  @add_trial(trial, line, measured, extras)
   @lines_read = line
   true
 }
@@ -205,7 +205,7 @@ fn SheetReader.add_row(edit self, cells: [Text], line: Size) {
   }
 
   measured = read_result(cells[columns.result], line)
-  @add_trial(trial, line, measured, columns.notes.map(at => cell_key(cells[at])))
+  @add_trial(trial, line, measured, columns.extras.map(at => cell_key(cells[at])))
 }
 
 fn mark_level(edit lows: [u64], setting: Size, high: Bool) {
@@ -222,7 +222,7 @@ fn SheetReader.add_trial(
   trial: Int,
   line: Size,
   measured: Measurement,
-  take notes: List<Text>,
+  take extras: List<Text>,
 ) {
   require line > 0
   proved require trial < 1 or @lines.get(trial - 1) == 0
@@ -233,7 +233,7 @@ fn SheetReader.add_trial(
   @results[trial - 1] = measured
   @lines[trial - 1] = line
   @levels.add(u16(trial - 1), edit @lows)
-  if not notes.is_empty() { @notes[trial - 1] = notes }
+  if not extras.is_empty() { @extras[trial - 1] = extras }
 }
 
 pub fn SheetReader.finish(edit self) -> Experiment {
@@ -271,8 +271,8 @@ pub fn SheetReader.finish(edit self) -> Experiment {
   }
 
   var extra_columns = List<ExtraColumn>()
-  for i, at in columns.notes {
-    values = List.filled_by(@lines.size, trial => @notes[trial][i])
+  for i, at in columns.extras {
+    values = List.filled_by(@lines.size, trial => @extras[trial][i])
     extra_columns.push(extra_column.describe(at, columns.heading[at], values) else continue)
   }
 
@@ -281,7 +281,7 @@ pub fn SheetReader.finish(edit self) -> Experiment {
 
 fn mistake(line: Int, message: Str) -> BadSheet { BadSheet { message: "line {line}: {message}" } }
 
-// Columns are found by name, so people can move them, and add their own for notes.
+// Columns are found by name, so people can move them, and add their own.
 fn find_columns(study: Study, heading: [Text]) -> Columns {
   var positions = Map<Text, List<Size>>()
   for at, cell in heading { positions.get_or_insert(cell_key(cell), []).push(at) }
@@ -289,12 +289,12 @@ fn find_columns(study: Study, heading: [Text]) -> Columns {
   var settings = List<Size>()
   for setting in study.settings { settings.push(find_column(positions, setting.name)) }
   result = find_column(positions, result_column)
-  var roles = List.filled(heading.size, Role.note)
+  var roles = List.filled(heading.size, Role.extra)
   if positions.has(run_column) { roles[find_column(positions, run_column)] = :run }
   for i, at in settings { roles[at] = :setting(i) }
   (roles[trial], roles[result]) = (:trial, :result)
-  notes = List.filled_by(heading.size, at => Size(at)).filter(at => roles[at] == :note)
-  Columns { heading: copy heading, trial, settings, result, notes, roles }
+  extras = List.filled_by(heading.size, at => Size(at)).filter(at => roles[at] == :extra)
+  Columns { heading: copy heading, trial, settings, result, extras, roles }
 }
 
 fn find_column(positions: Map<Text, List<Size>>, name: Str) -> Size {

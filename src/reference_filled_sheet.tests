@@ -10,10 +10,11 @@ import ./measurement { Measurement }
 import ./study { Setting, Study, result_column, run_column, trial_column }
 import ./walsh
 
-// One row of the sheet, with a level for each of the study's settings. `notes` has its other cells.
-data Run { line: Int, is_high: List<Bool>, result: Measurement, notes: List<Text> }
+// One row of the sheet, with a level for each of the study's settings. `extras` has its other
+// cells.
+data Run { line: Int, is_high: List<Bool>, result: Measurement, extras: List<Text> }
 
-data Columns { count: Size, trial: Size, settings: List<Size>, result: Size, notes: List<Size> }
+data Columns { count: Size, trial: Size, settings: List<Size>, result: Size, extras: List<Size> }
 
 pub fn read(study: Study, text: Str) -> Experiment {
   (runs, extra_columns) = read_runs(study, text) catch csv.ParseError(e) {
@@ -61,7 +62,7 @@ fn read_runs(study: Study, text: Str) -> (List<Run>, List<ExtraColumn>) {
       line,
       is_high: levels,
       result: read_result(reader.row[columns.result], line),
-      notes: columns.notes.map(at => cell_key(reader.row[at])),
+      extras: columns.extras.map(at => cell_key(reader.row[at])),
     }
   }
 
@@ -72,10 +73,10 @@ fn read_runs(study: Study, text: Str) -> (List<Run>, List<ExtraColumn>) {
   }
 
   var extra_columns = List<ExtraColumn>()
-  for i, at in columns.notes {
-    cells = runs.map(run => run.notes[i])
+  for i, at in columns.extras {
+    cells = runs.map(run => run.extras[i])
     if cells.any(cell => cell != "") {
-      extra_columns.push(ExtraColumn { name: shown_name(heading, at), mask: mask_of_notes(cells) })
+      extra_columns.push(ExtraColumn { name: shown_name(heading, at), mask: followed_mask(cells) })
     }
   }
 
@@ -88,7 +89,7 @@ fn shown_name(heading: [Text], at: Size) -> Text {
   if name == "" { "{at + 1}" } else { "\"{name}\"" }
 }
 
-fn mask_of_notes(cells: [Text]) -> Mask? {
+fn followed_mask(cells: [Text]) -> Mask? {
   if Set.of(cells).size != 2 or cells.has("") { return none }
   numbers = List.filled_by(cells.size, i => u16(i))
   for mask in numbers {
@@ -98,7 +99,7 @@ fn mask_of_notes(cells: [Text]) -> Mask? {
   none
 }
 
-// Columns are found by name, so people can move them, and add their own for notes.
+// Columns are found by name, so people can move them, and add their own.
 fn find_columns(study: Study, heading: [Text]) -> Columns {
   var positions = Map<Text, List<Size>>()
   for at, cell in heading { positions.get_or_insert(cell_key(cell), []).push(at) }
@@ -108,8 +109,8 @@ fn find_columns(study: Study, heading: [Text]) -> Columns {
   result = find_column(positions, result_column)
   var known = Set.of(settings + [trial, result])
   if positions.has(run_column) { known.add(find_column(positions, run_column)) }
-  notes = List.filled_by(heading.size, at => Size(at)).filter(at => not known.has(at))
-  Columns { count: heading.size, trial, settings, result, notes }
+  extras = List.filled_by(heading.size, at => Size(at)).filter(at => not known.has(at))
+  Columns { count: heading.size, trial, settings, result, extras }
 }
 
 fn find_column(positions: Map<Text, List<Size>>, name: Str) -> Size {
