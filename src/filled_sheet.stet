@@ -3,41 +3,18 @@
 part proofs/filled_sheet
 
 import csv
-import unicode
+import ./bad_sheet { BadSheet, explain_levels, mistake }
 import ./design { Design }
 import ./experiment { Experiment }
 import ./extra_column { ExtraColumn }
-import ./full_width
 import ./level_record { Combination, LevelRecord, all_follow, is_low }
-import ./masks { is_high }
 import ./measurement { Measurement }
 import ./row_scanner { RowScanner, has_column }
-import ./study { Setting, Study, result_column, run_column, trial_column }
-import ./walsh
-
-pub data BadSheet { message: Text }
-
-data Columns {
-  heading: List<Text>,
-  trial: Size,
-  settings: List<Size>,
-  result: Size,
-  extras: List<Size>,
-  roles: List<Role>,
+import ./sheet_cells {
+  cell_key, has_level, has_number, has_result, read_level, read_result, read_trial,
 }
-  where every i, at in settings { roles.get(at) == Role.setting(i) },
-    roles.get(trial) == Role.trial,
-    roles.get(result) == Role.result,
-    every at, role in roles {
-      match role {
-        :trial => at == trial
-        :setting(i) => settings.get(i) == at
-        :result => at == result
-        :extra | :run => true
-      }
-    }
-
-type Role = trial | setting(Size) | result | extra | run
+import ./sheet_columns { Columns, find_columns }
+import ./study { Study }
 
 // Takes a sheet a piece at a time. It keeps each trial's result, and little else.
 pub type SheetReader {
@@ -277,99 +254,4 @@ pub fn SheetReader.finish(edit self) -> Experiment {
   }
 
   Experiment { design, results: @results.take(), extra_columns }
-}
-
-fn mistake(line: Int, message: Str) -> BadSheet { BadSheet { message: "line {line}: {message}" } }
-
-// Columns are found by name, so people can move them, and add their own.
-fn find_columns(study: Study, heading: [Text]) -> Columns {
-  var positions = Map<Text, List<Size>>()
-  for at, cell in heading { positions.get_or_insert(cell_key(cell), []).push(at) }
-  trial = find_column(positions, trial_column)
-  var settings = List<Size>()
-  for setting in study.settings { settings.push(find_column(positions, setting.name)) }
-  result = find_column(positions, result_column)
-  var roles = List.filled(heading.size, Role.extra)
-  if positions.has(run_column) { roles[find_column(positions, run_column)] = :run }
-  for i, at in settings { roles[at] = :setting(i) }
-  (roles[trial], roles[result]) = (:trial, :result)
-  extras = List.filled_by(heading.size, at => Size(at)).filter(at => roles[at] == :extra)
-  Columns { heading: copy heading, trial, settings, result, extras, roles }
-}
-
-fn find_column(positions: Map<Text, List<Size>>, name: Str) -> Size {
-  found = positions.get(unicode.name_key(name))
-    else fail BadSheet { message: "no column is named \"{name}\"" }
-  [at] = found else fail BadSheet { message: "more than one column is named \"{name}\"" }
-  at
-}
-
-// Cells that match have the same key.
-fn cell_key(cell: Str) -> Text { unicode.name_key(unmarked(cell)) }
-
-// Drops the spaces around a cell, and any ' that was put there for a spreadsheet.
-fn unmarked(cell: Str) -> Text { csv.unescape_formula(unicode.trim(cell)) }
-
-fn read_trial(cell: Str, trials: Int, line: Int) -> Int {
-  claim if succeeds { has_number(cell.bytes, result) and 1 <= result <= trials }
-
-  if unicode.trim(cell).to_int() is some(trial) and 1 <= trial <= trials { return trial }
-  fail mistake(line, "the trial has to be from 1 to {trials}, and not \"{cell}\"")
-}
-
-// Returns true for the high level.
-fn read_level(cell: Str, setting: Setting, line: Int) -> Bool {
-  claim if succeeds { has_level(cell.bytes, setting, result) }
-
-  // Most cells are as they were printed. One with a ' may have been marked for a spreadsheet.
-  if (cell == setting.high or cell == setting.low) and not cell.has('\'') {
-    return cell == setting.high
-  }
-
-  setting.level_named(unmarked(cell)) else fail mistake(line, setting.wrong_level_message(cell))
-}
-
-fn read_result(cell: Str, line: Int) -> Measurement {
-  claim if succeeds { has_result(cell.bytes, result) }
-
-  text = unicode.trim(cell)
-  if text.is_empty() { fail mistake(line, "the result is missing") }
-  reading = measurement.parse(text) catch e {
-    fail match e {
-      :not_a_number => mistake(line, "the result has to be a number, and not \"{text}\"")
-      :out_of_range => mistake(line, "the result is too large or too small")
-    }
-  }
-
-  reading.value
-}
-
-// Says what's wrong with a column that follows no mask. With high as 1 and low as -1, its contrast
-// for a mask is the number of trials in which the two agree, less the number in which they differ.
-// So one transform finds the closest.
-fn explain_levels(name: Str, highs: [Bool], lines: [Size]) -> BadSheet {
-  var agreement = highs.map(high => if high { 1 } else { -1 })
-  walsh.transform(edit agreement)
-  closest =
-    1 + (agreement[1..].find_max_by(n => n.abs()) else panic("there are two trials or more"))
-  if agreement[closest] == -highs.size {
-    return BadSheet {
-      message: "{name} has its low and high levels the other way round in the study",
-    }
-  }
-
-  // Two masks differ in half the trials, so if under a quarter are wrong, it's plain which they
-  // are.
-  if 2 * agreement[closest] > highs.size {
-    for trial, high in highs {
-      if high != is_high(u16(closest), u16(trial)) {
-        return mistake(
-          lines[trial],
-          "{name} isn't at the level that was planned for trial {trial + 1}",
-        )
-      }
-    }
-  }
-
-  BadSheet { message: "the levels of {name} aren't those of any run sheet" }
 }

@@ -1,6 +1,7 @@
 import random
 import ./reference_filled_sheet
 import ./samples { Piece, as_csv, filled_rows, random_masks, study_of }
+import ./study { Setting }
 
 // Returns the design's sheet, with ten times each trial's number as its result.
 fn numbered_rows(design: Design, seed: Int = 1) -> List<List<Text>> {

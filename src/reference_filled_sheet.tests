@@ -1,10 +1,10 @@
 // Reading a sheet as it was first written, with every row in memory. The real one has to match.
 import csv
 import unicode
+import ./bad_sheet { BadSheet }
 import ./design { Design }
 import ./experiment { Experiment }
 import ./extra_column { ExtraColumn }
-import ./filled_sheet { BadSheet }
 import ./masks { Mask, is_high }
 import ./measurement { Measurement }
 import ./study { Setting, Study, result_column, run_column, trial_column }

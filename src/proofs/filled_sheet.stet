@@ -22,33 +22,6 @@ spec fn has_taken(before: SheetReader, after: SheetReader, cells: [List<u8>]) ->
     }
 }
 
-spec fn is_text(cell: [u8]) -> Bool { cell.size <= 1 << 48 and is_utf8(cell) }
-
-spec fn has_number(cell: [u8], number: Int) -> Bool {
-  opaque
-
-  is_text(cell) and unicode.trim(cell).to_int() is some(n) and n == number
-}
-
-spec fn has_result(cell: [u8], measured: F64) -> Bool {
-  opaque
-
-  is_text(cell)
-    and full_width.number_in_ascii(unicode.trim(cell)).to_float() is some(n)
-    and identical(n, measured)
-}
-
-spec fn has_level(cell: [u8], setting: Setting, high: Bool) -> Bool {
-  level = if high { setting.high } else { setting.low }
-  cell == level.bytes or has_respelled_level(cell, setting, high)
-}
-
-spec fn has_respelled_level(cell: [u8], setting: Setting, high: Bool) -> Bool {
-  opaque
-
-  is_text(cell) and setting.level_named(unmarked(cell)) == high
-}
-
 spec fn is_scanner_for(scanner: RowScanner, columns: Columns, study: Study) -> Bool {
   scanner.settings == study.settings
     and scanner.positions == columns.settings
