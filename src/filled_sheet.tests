@@ -1,4 +1,6 @@
 import random
+import ./design { Design }
+import ./extra_column { ExtraColumn }
 import ./reference_filled_sheet
 import ./samples { Piece, as_csv, filled_rows, random_masks, study_of }
 import ./study { Setting }
@@ -229,9 +231,9 @@ test "the shortcut takes a plain row, and leaves a repeat of it" {
   study = study_of(2, 1)
   var reader = SheetReader(study)
   reader.add("trial,A,result\n")
-  expect reader.add_plain_row("2,low,5")
-  expect not reader.add_plain_row("2,low,6")
-  expect reader.results == [0.0, 5.0]
+  expect reader.rows.add_plain_row("2,low,5", line: 2)
+  expect not reader.rows.add_plain_row("2,low,6", line: 3)
+  expect reader.rows.results == [0.0, 5.0]
 }
 
 // The digit is worth 10 to the `power`, however the number is spelled.

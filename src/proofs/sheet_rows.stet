@@ -1,12 +1,26 @@
-// What it means for the reader to take a row as its cells have it.
-part of filled_sheet
+// What it means to take a row as its cells have it, and for the rows to make a whole experiment.
+part of sheet_rows
+
+// The design is for the whole study, with all of its suspected pairs. Of the rows that were taken,
+// no trial is missing or repeated, and no level departs from the design.
+pub spec fn SheetRows.were_planned_by(self, design: Design) -> Bool {
+  has_each_trial_once = every trial in 0..design.study.trials {
+    times_added(@levels.added, trial) == 1
+  }
+
+  has_planned_levels = every setting, mask in design.masks {
+    all_follow(@levels.added, setting, mask)
+  }
+
+  design.study == @study and has_each_trial_once and has_planned_levels
+}
 
 spec fn times_added(rows: [Combination], trial: Int) -> Int {
   rows.count(row => row.number == trial)
 }
 
 // The reader has taken one more trial, with the number, the levels and the result in these cells.
-spec fn has_taken(before: SheetReader, after: SheetReader, cells: [List<u8>]) -> Bool {
+spec fn has_taken(before: SheetRows, after: SheetRows, cells: [List<u8>]) -> Bool {
   columns = before.columns else return false
   row = after.levels.added.last() else return false
   measured = after.results.get(row.number) else return false
