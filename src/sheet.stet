@@ -25,17 +25,16 @@ pub fn write_blank_sheet<E>(design: Design, seed: Int, write: fn([u8]) fails E) 
   var out = Output()
   if not settings.all(setting => is_ascii(setting)) { out.add("\u{feff}") }
 
-  var heading = writer_for(settings.map(setting => spreadsheet.format_for([setting.name])))
-  out.add(
-    row_of(edit heading, [run_column, trial_column], settings, i => settings[i].name, result_column)
-  )
+  out.add(heading_row(settings))
   out.end_line(write)
 
-  var writer =
-    writer_for(settings.map(setting => spreadsheet.format_for([setting.low, setting.high])))
-  lows = row_of(edit writer, ["1", "1"], settings, i => settings[i].low)
-  highs = row_of(edit writer, ["1", "1"], settings, i => settings[i].high)
-  levels = plain_levels(design, lows, highs)
+  formats = settings.map(setting => spreadsheet.format_for([setting.low, setting.high]))
+  levels = plain_levels(
+    design,
+    spelled_levels(settings, formats, high: false),
+    spelled_levels(settings, formats, high: true),
+  )
+  var writer = row_writer(formats)
   for run, trial in order {
     add_row(design, run, trial, levels, edit writer, edit out)
     out.end_line(write)
@@ -52,6 +51,8 @@ fn run_order(design: Design, seed: Int) -> List<Trial> {
   order
 }
 
+// A row ends in the comma after its last level. The blank result is never given to the CSV library,
+// which would write it as "" if an earlier cell has quotes.
 fn add_row(
   design: Design,
   run: Size,
@@ -106,8 +107,7 @@ fn quoted_row(design: Design, run: Size, trial: Trial, edit writer: csv.Writer) 
     writer.write_cell(if is_high(design.masks[i], trial) { setting.high } else { setting.low })
   }
 
-  // The library would write the blank result as "" if an earlier cell has quotes.
-  end_row(edit writer) + ","
+  take_cells(edit writer) + ","
 }
 
 spec fn planned_cell(design: Design, run: Int, trial: Trial, column: Int) -> [u8] {
@@ -151,35 +151,45 @@ fn is_ascii(setting: Setting) -> Bool {
   setting.name.is_ascii() and setting.low.is_ascii() and setting.high.is_ascii()
 }
 
-// Takes the format of each setting's column.
-fn writer_for(formats: [csv.ColumnFormat]) -> csv.Writer {
-  csv.Writer.for_people(',', [csv.ColumnFormat.general, :general] + formats, line_ending: :lf)
+fn heading_row(settings: [Setting]) -> Text {
+  var writer = row_writer(settings.map(setting => spreadsheet.format_for([setting.name])))
+  writer.write_cell(run_column)
+  writer.write_cell(trial_column)
+  for setting in settings { writer.write_cell(setting.name) }
+  writer.write_cell(result_column)
+  take_cells(edit writer)
 }
 
-// Returns a row without its line ending.
-fn row_of(
-  edit writer: csv.Writer,
-  first_cells: [Str],
-  settings: [Setting],
-  cell: fn(Size) -> Str,
-  result: Str = "",
-) -> Text {
-  for first in first_cells { writer.write_cell(first) }
-  for i in 0..settings.size { writer.write_cell(cell(i)) }
-  writer.write_cell(result)
-  end_row(edit writer)
+// Takes the format of each setting's column. Those come after the run's and the trial's.
+fn row_writer(formats: [csv.ColumnFormat]) -> csv.Writer {
+  writer_for([csv.ColumnFormat.general, :general] + formats)
 }
 
-fn end_row(edit writer: csv.Writer) -> Text {
+fn writer_for(take formats: List<csv.ColumnFormat>) -> csv.Writer {
+  csv.Writer.for_people(',', formats, line_ending: :lf)
+}
+
+// Returns the cells that were written, with commas between them and nothing after the last.
+fn take_cells(edit writer: csv.Writer) -> Text {
   writer.end_row()
   var row = writer.take_text()
   _ = row.pop()
   row
 }
 
-// Takes a row with every setting low, and one with every setting high. A cell that needs quotes
-// changes how the rest of its row is written, so then this returns none. Without one, a level is
-// always written the same way.
+// Only the CSV library knows which cells it marks or quotes. This asks it once how it spells every
+// low level or every high one, so that most sheets needn't ask again for each row.
+fn spelled_levels(settings: [Setting], formats: [csv.ColumnFormat], high: Bool) -> Text {
+  var writer = writer_for(formats)
+  for setting in settings {
+    writer.write_cell(if high { setting.high } else { setting.low })
+  }
+
+  take_cells(edit writer)
+}
+
+// Takes what `spelled_levels` gives. A cell that needs quotes changes how the rest of its row is
+// written, so then this returns none. Without one, a level is always written the same way.
 fn plain_levels(design: Design, lows: Str, highs: Str) -> Levels? {
   claim if result is some(levels) { are_columns_of(design, levels.columns) }
 
@@ -189,7 +199,7 @@ fn plain_levels(design: Design, lows: Str, highs: Str) -> Levels? {
   for i, setting in design.study.settings {
     invariant columns.size == i and every at, done in columns { is_column_of(design, at, done) }
 
-    column = Column { mask: design.masks[i], low: low_cells[2 + i], high: high_cells[2 + i] }
+    column = Column { mask: design.masks[i], low: low_cells[i], high: high_cells[i] }
     if not spells(column.low, setting.low) or not spells(column.high, setting.high) { return none }
     columns.push(column)
   }

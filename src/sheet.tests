@@ -132,9 +132,10 @@ test "matches the reference, whatever the levels are" (words: List<List<Piece>>,
 // Writing a cell at a time would hide a failure to prepare the levels.
 test "levels are prepared unless a cell is quoted, or isn't its level" {
   design = Design(Study.parse("trials 2\nsetting Gap | 3-4 | wide"), [1])
-  expect plain_levels(design, "1,1,'3-4,", "1,1,wide,") is not none
-  expect plain_levels(design, "1,1,'3-4,\"\"", "1,1,wide,") is none
-  expect plain_levels(design, "1,1,wide,", "1,1,'3-4,") is none
+  expect plain_levels(design, "'3-4", "wide") is not none
+  expect plain_levels(design, "\"'3-4\"", "wide") is none
+  expect plain_levels(design, "wide", "'3-4") is none
+  expect spelled_levels(twelve().study.settings[..2], [:words, :words], high: false) == "low,low"
 }
 
 test "a blank sheet with a result typed at the end of each row is accepted" (
