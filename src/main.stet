@@ -3,14 +3,16 @@ import cli
 import io
 import system
 import ./advice { Advice, Request }
+import ./advice_report { write_advice }
 import ./design { Design }
 import ./experiment { Experiment }
 import ./filled_sheet { SheetReader }
 import ./keep
 import ./page { Height }
+import ./plan_report { write_plan }
 import ./planner { Effort }
 import ./ranking { Ranking }
-import ./report
+import ./ranking_report { write_ranking }
 import ./sheet
 import ./study { Study }
 
@@ -168,12 +170,12 @@ fn run(command: Command) -> Answer {
 
 fn print(answer: Answer, write: fn([u8]) fails io.Error) {
   match answer {
-    :plan(design) => report.write_plan(design, write)
+    :plan(design) => write_plan(design, write)
     :sheet(design, seed) => sheet.write_blank_sheet(design, seed, write)
     :ranking(experiment, ranked, height) =>
-      report.write_ranking(experiment.design, ranked, experiment.extra_columns, height, write)
+      write_ranking(experiment.design, ranked, experiment.extra_columns, height, write)
     :advice(experiment, ranked, advised) =>
-      report.write_advice(experiment.design, ranked, advised, experiment.extra_columns, write)
+      write_advice(experiment.design, ranked, advised, experiment.extra_columns, write)
   }
 }
 

@@ -2,15 +2,19 @@ import csv
 import random
 import unicode
 import ./experiment { Experiment }
+import ./extra_column { ExtraColumn }
 import ./measurement { Measurement }
+import ./plan_report { write_plan }
 import ./planner
+import ./ranking { Ranking }
+import ./ranking_report { write_ranking }
 import ./reference_figure { by_hand }
 import ./reference_report
 import ./samples { all_pairs, blank_sheet, random_masks, study_of, trial_of }
 import ./unit { Units }
 import ./walsh
 
-fn ranking_report(design: Design, ranking: Ranking, extra_columns: [ExtraColumn] = []) -> Text {
+fn ranking_text(design: Design, ranking: Ranking, extra_columns: [ExtraColumn] = []) -> Text {
   var bytes = List<u8>()
   write_ranking(design, ranking, extra_columns, none, piece => bytes.extend(piece))
   bytes.into_text() else panic("a report is text")
@@ -48,7 +52,7 @@ test "a lone effect comes first, with just the effects whose columns match its o
   columns = columns_by_name(design)
   real = rng.choice(columns.values()) else panic("there are settings")
   experiment = Experiment { design, results: real.map(high => if high { 7.5 } else { 5.0 }) }
-  report = ranking_report(design, ranking.rank(experiment))
+  report = ranking_text(design, ranking.rank(experiment))
   expect report.lines()[3].starts_with("   1     +2.50  ####")
   expect report.lines().count(line => line.contains("#")) == 1
   expect top_names(report).sorted() == columns.keys().filter(name => columns[name] == real).sorted()
@@ -56,7 +60,7 @@ test "a lone effect comes first, with just the effects whose columns match its o
 
 fn report_of(results: [F64]) -> Text {
   design = Design(study_of(4, 1), [1])
-  ranking_report(design, ranking.rank(Experiment { design, results: results.map(r => r) }))
+  ranking_text(design, ranking.rank(Experiment { design, results: results.map(r => r) }))
 }
 
 test "results that never change have no bars" {
@@ -102,7 +106,7 @@ test "both reports match the reference's tables" (seed: u32) {
     mask: if rng.chance(0.3) { none } else { u16(rng.between(1, trials - 1)) },
   })
 
-  expect ranking_report(design, ranked, extra_columns)
+  expect ranking_text(design, ranked, extra_columns)
     == reference_report.ranking_report(design, numbers, ranked, extra_columns)
 }
 
@@ -133,7 +137,7 @@ test "a number has its sign just if one of its shown digits isn't 0" (seed: u32)
   results = totals.map(total => Measurement(unit * F64(total) / 100.0))
   design = Design(study_of(trials, 1), [1])
   ranked = ranking.rank(Experiment { design, results })
-  lines = ranking_report(design, ranked).lines().map(line => line.words().map(word => copy word))
+  lines = ranking_text(design, ranked).lines().map(line => line.words().map(word => copy word))
   first_row = 1 + (lines.find_where(words => words.has("Rank")) else panic("there's a heading"))
   expect_shown_as(ranked.mean, ranked, lines[0][7].trim_suffix("."), plus: "")
   for i, estimate in ranked.estimates {
