@@ -25,10 +25,10 @@ pub fn write_advice<E>(
   }
 
   var out = Output()
-  add_summary(edit out, ranking, extra_columns, write)
+  add_summary(edit out, ranking, figures, extra_columns, write)
   out.add("Estimates larger than {line} stand out: {count} of {ranking.estimates.size}.\n")
   if count > 0 {
-    add_table(edit out, design, ranking, count, extra_columns, write)
+    add_table(edit out, design, ranking, figures, count, extra_columns, write)
   }
 
   var has_unused = false

@@ -29,30 +29,31 @@ pub fn write_ranking<E>(
     none => ranking.estimates.size
   }
 
+  figures = Figures(ranking)
   var out = Output()
-  add_summary(edit out, ranking, extra_columns, write)
-  add_table(edit out, design, ranking, count, extra_columns, write)
-  add_omitted_ranks(edit out, ranking, count)
+  add_summary(edit out, ranking, figures, extra_columns, write)
+  add_table(edit out, design, ranking, figures, count, extra_columns, write)
+  add_omitted_ranks(edit out, ranking, figures, count)
   add_footnotes(edit out)
   out.flush(write)
 }
 
 // Says which ranks come after the first `shown`, if any do.
-fn add_omitted_ranks(edit out: Output, ranking: Ranking, shown: Size) {
+fn add_omitted_ranks(edit out: Output, ranking: Ranking, figures: Figures, shown: Size) {
   next = ranking.estimates.get(shown) else return
   (first, last) = (shown + 1, ranking.estimates.size)
   ranks = if first == last { "Rank {last} is" } else { "Ranks {first} to {last} are" }
-  change = Figures(ranking).of_estimate(next)
-  out.add("{ranks} left out. The next estimate is {change}.\n")
+  out.add("{ranks} left out. The next estimate is {figures.of_estimate(next)}.\n")
 }
 
 pub fn add_summary<E>(
   edit out: Output,
   ranking: Ranking,
+  figures: Figures,
   extra_columns: [ExtraColumn],
   write: fn([u8]) fails E,
 ) {
-  mean = Figures(ranking).of_units(ranking.mean)
+  mean = figures.of_units(ranking.mean)
   out.add("The mean of the {ranking.trials()} results is {mean}.\n")
   if ranking.far_trial is some(trial) {
     out.add("The result of trial {trial + 1} is far from all the others. Check it.\n")
