@@ -5,7 +5,15 @@ import ./lanes { LaneSet, Row, Sets, SmallMask, has_mask }
 // A bit for each lane.
 pub type Lanes = u32
 
-// The groups that are in the lanes, which come in `blocks` of 16. The last lane never has a group.
+// Lanes come in `blocks` of 16. The last of them all is the *shared* lane. It never has a group,
+// and keeps the masks that matter to every group, so the same vector instructions update those too.
+inline fn shared_lane<blocks>() -> Size { 16 * (blocks - 1) + shared_in_block }
+
+const shared_in_block = 15
+
+pub inline fn most_groups<blocks>() -> Size { shared_lane<blocks>() }
+
+// The groups that are in the lanes.
 pub data Roster<blocks> {
   groups: [u32; 16 * blocks],  // These are positions in the problem's list, and are in its order.
   partners: [Lanes; 16 * blocks],
@@ -16,14 +24,35 @@ pub data Roster<blocks> {
   counts_zero: u32,  // This is all ones if 0 counts as a placed partner, and otherwise 0.
 }
 
+// Makes the shared lane a partner of this group, so each mask that the group takes is barred.
+pub fn Roster.bar_masks_of(edit self, lane: Size) {
+  @partners[lane] |= u32(1) << shared_lane<blocks>()
+}
+
 pub data Board<planes, blocks> {
-  // The masks that each group has left. The last lane has those that are free for a pair.
+  // The masks that each group has left. The shared lane has those that are `free_for_pairs`.
   open: [Sets<planes>; blocks],
   // The masks of each group's placed partners. If settings and pairs draw on the same masks, 0
-  // counts as one, since a setting by itself then needs a free mask just as its pairs do. The last
-  // lane has the masks that clash for every group.
+  // counts as one, since a setting by itself then needs a free mask just as its pairs do. The
+  // shared lane has the masks that are `barred`.
   partners: [Sets<planes>; blocks],
   waiting: Lanes,  // The next step chooses among these.
+}
+
+// One plane of the masks that a pair can still have.
+inline fn Board.free_for_pairs(self, plane: Size) -> u32 {
+  @open[blocks - 1][plane][shared_in_block]
+}
+
+// One plane of the masks that clash for every group, at every step.
+inline fn Board.barred(self, plane: Size) -> u32 { @partners[blocks - 1][plane][shared_in_block] }
+
+// A placed mask XORed with 0 is that mask, so this takes it from every group.
+pub fn Board.bar_zero(edit self) { @partners[blocks - 1][0][shared_in_block] |= 1 }
+
+// Takes one mask from one group.
+pub inline fn Board.close(edit self, lane: u32, mask: SmallMask) {
+  @open[lane / 16][Int(mask >> 5)][lane % 16] &= ~(u32(1) << (mask & 31))
 }
 
 // A step places a setting from one lane, and leaves the `later` lanes waiting.
@@ -52,8 +81,8 @@ pub inline fn Board.clashes(self, step: Step, roster: Roster<blocks>) -> Clashes
   for block in 0..blocks {
     bits = u16.wrap(roster.partners[lane] >> (16 * block))
     for plane in 0..planes {
-      free = @open[blocks - 1][plane][15]
-      barred = @partners[blocks - 1][plane][15]
+      free = @free_for_pairs(plane)
+      barred = @barred(plane)
       for k in 0..16 {
         own = barred | (@partners[block][plane][k] & roster.counts_zero)
         clashes[block][plane][k] = if (bits >> k) & 1 == 1 { own | ~free } else { own }
@@ -85,11 +114,15 @@ pub inline fn Board.clashes(self, step: Step, roster: Roster<blocks>) -> Clashes
     }
   }
 
-  // The setting's pairs with its placed partners are no longer free, which the last lane records.
+  // The setting's pairs with its placed partners are no longer free, which the shared lane records.
   for plane in 0..planes {
     own = @partners[lane / 16][plane][lane % 16]
     for k in 0..16 {
-      clashes[blocks - 1][plane][k] = if k == 15 { own } else { clashes[blocks - 1][plane][k] }
+      clashes[blocks - 1][plane][k] = if k == shared_in_block {
+        own
+      } else {
+        clashes[blocks - 1][plane][k]
+      }
     }
   }
 
@@ -219,10 +252,11 @@ pub inline fn narrowed<planes, blocks>(
   roster: Roster<blocks>,
   board: Board<planes, blocks>,
 ) -> (Roster<1>, Board<planes, 1>) {
-  spare = u32(16 * blocks - 1)
-  var sources = [spare; 16], kept = board.waiting | roster.loners
-  for k in 0..15 {
-    sources[k] = u32((kept | u32(1) << spare).trailing_zeros())
+  // The shared lane stays last, and any lanes that have no group are copies of it.
+  shared = u32(shared_lane<blocks>())
+  var sources = [shared; 16], kept = board.waiting | roster.loners
+  for k in 0..most_groups<1>() {
+    sources[k] = u32((kept | u32(1) << shared).trailing_zeros())
     kept &= kept -% 1
   }
 

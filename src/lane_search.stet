@@ -1,23 +1,25 @@
 // The search for a study of up to 128 trials and 31 groups. It takes the same steps as set_search,
 // several times as fast.
-import ./board { Board, Lanes, Roster, Step, charged_lanes, narrowed }
+import ./board { Board, Lanes, Roster, Step, charged_lanes, most_groups, narrowed }
 import ./draws { Draws }
 import ./lanes { LaneSet, SmallMask }
 import ./masks { Mask }
 import ./search { Goal, Outcome, Problem }
 import ./sweep { Forecast, Sweeper, Swept, can_sweep }
 
-pub fn fits(problem: Problem) -> Bool { problem.trials <= 128 and problem.groups.size < 32 }
+pub fn fits(problem: Problem) -> Bool {
+  problem.trials <= 128 and problem.groups.size <= most_groups<2>()
+}
 
-pub type LaneSearch = one(Planes<1>) | two(Planes<2>) | four(Planes<4>)
+pub type LaneSearch = one(SearchState<1>) | two(SearchState<2>) | four(SearchState<4>)
 
 pub fn LaneSearch.new(problem: Problem, goal: Goal) -> LaneSearch {
   require fits(problem)
 
   match problem.trials >> dropped_bits(goal) {
-    1..=32 => :one(Planes<1>(problem, goal))
-    64 => :two(Planes<2>(problem, goal))
-    else => :four(Planes<4>(problem, goal))
+    1..=32 => :one(SearchState<1>(problem, goal))
+    64 => :two(SearchState<2>(problem, goal))
+    else => :four(SearchState<4>(problem, goal))
   }
 }
 
@@ -28,9 +30,9 @@ pub fn LaneSearch.attempt(
   edit work: Int,
 ) -> Outcome {
   match edit self {
-    :one(planes) => planes.attempt(problem, edit draws, edit work)
-    :two(planes) => planes.attempt(problem, edit draws, edit work)
-    :four(planes) => planes.attempt(problem, edit draws, edit work)
+    :one(state) => state.attempt(problem, edit draws, edit work)
+    :two(state) => state.attempt(problem, edit draws, edit work)
+    :four(state) => state.attempt(problem, edit draws, edit work)
   }
 }
 
@@ -38,8 +40,8 @@ pub fn LaneSearch.attempt(
 // it out, which halves them and keeps their order.
 fn dropped_bits(goal: Goal) -> DroppedBits { u8(goal == :odd_masks) }
 
-// What lasts from one attempt to the next, for sets of this size.
-type Planes<planes> {
+// What lasts from one attempt to the next. Each set of masks takes `planes` words of 32 bits.
+type SearchState<planes> {
   roster: Roster<2>,
   first: Board<planes, 2>,
   first_work: Int,
@@ -60,7 +62,7 @@ type DroppedBits = u8 where it <= 1
 
 type Ending = found | exhausted | out_of_work
 
-fn Planes.new<planes>(problem: Problem, goal: Goal) -> Planes<planes> {
+fn SearchState.new<planes>(problem: Problem, goal: Goal) -> SearchState<planes> {
   roster = list_groups(problem, goal)
 
   // Every mask is open but 0, which counts as each group's partner. Odd masks have no 0 among them.
@@ -72,13 +74,14 @@ fn Planes.new<planes>(problem: Problem, goal: Goal) -> Planes<planes> {
     for edit block in partners { block[plane] = [zero; 16] }
   }
 
-  partners[1][0][15] = 1  // A placed mask XORed with 0 is that mask, so every group loses it.
   all = u32((1 << problem.groups.size) - 1)
   waiting = if all == roster.loners { all } else { all & ~roster.loners }
+  var first = Board { open: [open, open], partners, waiting }
+  first.bar_zero()
 
   // The search isn't begun with fewer masks than settings, so the first step is never a dead end.
-  Planes {
-    first: Board { open: [open, open], partners, waiting },
+  SearchState {
+    first,
     first_work: roster.work_of_step(waiting),
     roster,
     trials: problem.trials,
@@ -116,13 +119,18 @@ fn list_groups(problem: Problem, goal: Goal) -> Roster<2> {
     if roster.partners[lane] == 0 { roster.loners = u32(1) << lane }
 
     // No setting can have the XOR of two others, so each placed mask clashes for every group.
-    if goal == :clear_settings { roster.partners[lane] |= 1 << 31 }
+    if goal == :clear_settings { roster.bar_masks_of(lane) }
   }
 
   roster
 }
 
-simd fn Planes.attempt(edit self, problem: Problem, edit draws: Draws, edit work: Int) -> Outcome {
+simd fn SearchState.attempt(
+  edit self,
+  problem: Problem,
+  edit draws: Draws,
+  edit work: Int,
+) -> Outcome {
   var roster = copy @roster, first = copy @first, sweeper = sweep.new<planes, 2>()
 
   @work = work - @first_work
@@ -147,7 +155,7 @@ simd fn Planes.attempt(edit self, problem: Problem, edit draws: Draws, edit work
 
 // Tries each mask for the board's setting, which is the search's `depth`th. The masks of the
 // earlier steps XOR to just the masks below `span`.
-simd fn Planes.explore<planes, blocks>(
+simd fn SearchState.explore<planes, blocks>(
   edit self,
   edit roster: Roster<blocks>,
   edit sweeper: Sweeper<planes, blocks>,
@@ -156,7 +164,7 @@ simd fn Planes.explore<planes, blocks>(
   span: Span,
 ) -> Ending {
   if blocks == 2 {
-    if (board.waiting | roster.loners).count_ones() < 16 {
+    if (board.waiting | roster.loners).count_ones() <= most_groups<1>() {
       var (narrow_roster, narrow_board) = narrowed(roster, board)
 
       // Only narrow boards are swept. The sweeper is borrowed, so that its lists outlast this call.
@@ -208,9 +216,7 @@ simd fn Planes.explore<planes, blocks>(
     if ending == :exhausted and @work <= 0 { ending = :out_of_work }
     if ending != :exhausted { break }
     @forecasts[depth].note_failed_mask(work_before - @work)
-    if unplaced > 1 {
-      board.open[lane / 16][Int(mask >> 5)][lane % 16] &= ~(u32(1) << (mask & 31))
-    }
+    if unplaced > 1 { board.close(lane, mask) }
   }
 
   if unplaced > 1 { roster.unplaced[lane] = unplaced }
@@ -218,7 +224,7 @@ simd fn Planes.explore<planes, blocks>(
 }
 
 // Pays for the step after this one, and returns false if that's a dead end.
-inline fn Planes.survives<planes, blocks>(
+inline fn SearchState.survives<planes, blocks>(
   edit self,
   short: Lanes,
   step: Step,
@@ -230,14 +236,14 @@ inline fn Planes.survives<planes, blocks>(
 }
 
 // Each mask that was tried took a draw, and so did finding that the next step had no more.
-inline fn Planes.skip(edit self, swept: Swept, edit untried: LaneSet<planes>) {
+inline fn SearchState.skip(edit self, swept: Swept, edit untried: LaneSet<planes>) {
   @work -= swept.work
   @draws.skip(2 * swept.tries)
   untried.clear()
 }
 
 // Removes and returns the first mask from a random start.
-inline fn Planes.draw(edit self, edit untried: LaneSet<planes>, span: Span) -> SmallMask? {
+inline fn SearchState.draw(edit self, edit untried: LaneSet<planes>, span: Span) -> SmallMask? {
   start = u8(@draws.below(span))
   if untried.is_empty() { return none }
 
@@ -248,6 +254,6 @@ inline fn Planes.draw(edit self, edit untried: LaneSet<planes>, span: Span) -> S
   mask
 }
 
-inline fn Planes.in_full(self, mask: SmallMask) -> Mask {
+inline fn SearchState.in_full(self, mask: SmallMask) -> Mask {
   if @dropped_bits == 0 { mask } else { 2 * u16(mask) + u16(1 - mask.count_ones() % 2) }
 }
