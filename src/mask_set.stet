@@ -27,11 +27,6 @@ pub inline fn MaskSet.keep_xored(edit self, other: MaskSet<words>, offset: Mask)
   for i in 0..words { @bits[i] &= other.xored_word(i, offset) }
 }
 
-// Removes each mask whose XOR with `offset` is in `other`.
-pub inline fn MaskSet.remove_xored(edit self, other: MaskSet<words>, offset: Mask) {
-  for i in 0..words { @bits[i] &= ~other.xored_word(i, offset) }
-}
-
 pub inline fn MaskSet.keep(edit self, other: MaskSet<words>) {
   for i in 0..words { @bits[i] &= other.bits[i] }
 }

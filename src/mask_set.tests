@@ -20,13 +20,9 @@ test "filters by XOR, within words and across them" (others: List<u8>, offset: u
   all = set_of(List.filled_by(256, i => u8(i)))
   var kept = copy all, rest = copy all
   kept.keep_xored(set_of(others), offset)
-  rest.remove_xored(set_of(others), offset)
+  rest.remove_all(kept)
   expect kept.list() == set_of(others.map(mask => mask ^ offset)).list()
   expect rest.list() == all.list().filter(mask => not kept.has(u16(mask)))
-
-  var others_left = copy all
-  others_left.remove_all(kept)
-  expect others_left.list() == rest.list()
 
   rest.keep(kept)
   expect rest.size() == 0
