@@ -1,4 +1,5 @@
-// Reading a sheet as it was first written, with every row in memory. The real one has to match.
+// A slow model of reading a sheet, with every row in memory. The real reader has to match, so
+// change it with the sheet's rules, and keep it apart from their code.
 import csv
 import unicode
 import ./bad_sheet { BadSheet }

@@ -1,5 +1,5 @@
-// The reports as they were first written, by building each table whole. The real ones have to
-// match.
+// A slow model of what `plan` and `rank` print, which builds each table whole. The real reports
+// have to match, so change it with their rules, and keep it apart from their code.
 import unicode
 import ./design { Design, Effect }
 import ./extra_column { ExtraColumn }

@@ -1,4 +1,5 @@
-// The run sheet as it was first written, a cell at a time. The real one has to match.
+// A slow model of the blank sheet, which writes a cell at a time. The real one has to match, so
+// change it with the sheet's rules, and keep it apart from their code.
 import csv
 import random
 import ./design { Design }
