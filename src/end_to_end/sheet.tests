@@ -1,6 +1,7 @@
 // `sheet`, and the blank sheet that it prints.
 import server/scenarios { CommandResult, run_command, write_file }
 import ./studies { oven }
+import ./studies { lids, lids_results }
 import ./tool { run_on, with_tool }
 
 test "sheet prints the trials in a shuffled order" with scenarios {
@@ -18,6 +19,16 @@ test "sheet prints the trials in a shuffled order" with scenarios {
     """
   with_tool(() => {
     expect run_command("sheet oven --seed 1") == CommandResult { stdout: "\u{feff}{expected}" }
+  })
+}
+
+// README.md relies on this.
+test "the lids results are on the sheet of seed 7" with scenarios {
+  lines = lids_results.utf8_lossy().lines().map(line => "{line}")
+  stdout = "\u{feff}{lines[0]}\n" + lines[1..].map(line => "{line.cut_last(',').0},\n").join("")
+  with_tool(() => {
+    write_file("study", lids)
+    expect run_command("sheet study --seed 7") == CommandResult { stdout }
   })
 }
 
