@@ -124,8 +124,6 @@ inline fn TableLayout.add_further_effects<E>(
   claim if succeeds { Output.end_line.calls.size == max(0, effects.size - 1) }
 
   for at in 1..effects.size {
-    invariant Output.end_line.calls.size == at - 1
-
     out.add_snippet(@or_line_start)
     add_name(edit out, @names, effects[at])
     out.end_line(write)
@@ -143,9 +141,7 @@ inline fn TableLayout.add_columns_that_follow<E>(
     Output.end_line.calls.size == extra_columns.count(column => column.mask == mask)
   }
 
-  for at, column in extra_columns {
-    invariant Output.end_line.calls.size == extra_columns[..at].count(done => done.mask == mask)
-
+  for column in extra_columns {
     if column.mask != mask { continue }
     out.add_snippet(@or_line_start)
     out.add("column {column.name}")
