@@ -88,9 +88,7 @@ fn Goal.prefers(self, a: i128, b: i128) -> Bool {
   match self {
     :lowest => a < b
     :highest => a > b
-    :nearest(target) => {
-      (halfway_down, halfway_up) = ((a + b) >> 1, (a + b + 1) >> 1)
-      (a < b and target < halfway_up) or (a > b and target > halfway_down)
-    }
+    // The halfway point is rounded toward `b`, which keeps the comparison exact.
+    :nearest(target) => (a < b and target < (a + b + 1) >> 1) or (a > b and target > (a + b) >> 1)
   }
 }
